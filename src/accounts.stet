@@ -1,0 +1,23 @@
+// An admin adds accounts, and hands out their tokens.
+import json { Json }
+import server/auth
+import server/db { Tx }
+import server/http
+import server/row
+import server/verbs { Verbs }
+import ./access { Admin, Role }
+import ./names { Name }
+
+pub fn add_routes(edit router: http.Router<Text>) { router.change("POST /accounts", add_account) }
+
+data NewAccount is Json { name: Name, role: Role }
+
+// Only the token's hash is stored, so this reply is the one place that shows it.
+fn add_account(admin: Admin, edit tx: Tx, new: NewAccount) -> http.Response {
+  token = auth.new_token()
+  id = row.required(tx.execute_one<Int>("""
+    insert into {access.editable_accounts(admin)} (name, role, token_hash)
+    values ({new.name}, {new.role}, {token.hash}) returning id
+    """))
+  http.json(201, json.object().put("id", id).finish()).with_token("token", token)
+}
