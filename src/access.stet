@@ -5,8 +5,9 @@ import json { Json }
 import keys
 import sql { Row }
 import server/auth
-import server/http { Staff }
+import server/http { SignedIn, Staff }
 import server/tables
+import server/verbs { NoDatabase }
 
 // ## Callers
 
@@ -15,7 +16,23 @@ pub type Role = buyer | inspector | supervisor | admin
 pub Role is Json
 pub Role is Row
 
+// A supervisor or an admin.
+pub check Supervisor { pub readonly id: Int }
+
+pub Supervisor is verbs.Caller<Text> {
+  checks = ["supervisor"]
+  role = Int(Role.supervisor)
+
+  fn admit(take by: SignedIn<Text>, _: (), edit _tx: NoDatabase) -> Supervisor {
+    Supervisor { id: account_id(by) }
+  }
+}
+
 pub type Admin = Staff<Text>
+
+fn account_id(caller: SignedIn<Text>) -> Int {
+  caller.id.to_int() else panic("sign_in names each caller by their account's id")
+}
 
 // The first migration adds this account.
 const admin_id: Str = "1"
@@ -47,4 +64,5 @@ Accounts is tables.Shared {
   fixed = ["role"]
 }
 
+pub fn accounts(_: Supervisor) -> sql.Rows<Accounts> { Accounts.rows().read_only() }
 pub fn editable_accounts(_: Admin) -> sql.Writable<Accounts, sql.Everyone> { Accounts.rows() }

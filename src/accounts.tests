@@ -1,6 +1,6 @@
 import keys
 import server/scenarios { anonymous }
-import ./scenes { add_person, admin, server_keys, with_server }
+import ./scenes { add_person, admin, server_keys, with_server, with_token }
 
 with scenarios
 with Keys, keys.KeyChecks = server_keys()
@@ -15,5 +15,21 @@ test "only an admin adds accounts" {
 
     expect admin().post("/accounts", body).status() == 201
     expect admin().post("/accounts", `{"name":"Mai","role":"owner"}`).status() == 400
+  })
+}
+
+test "a token stops working once it's replaced or revoked" {
+  with_server(() => {
+    lan = add_person("lan", :supervisor)
+    expect lan.client.get("/accounts").text_at("items.1.role") == "supervisor"
+    expect lan.client.post("/accounts/1/token", "").status() == 403
+
+    renewed = with_token("lan", admin().post("/accounts/{lan.id}/token", "").text_at("token"))
+    expect lan.client.get("/accounts").status() == 401
+    expect renewed.get("/accounts").status() == 200
+
+    expect admin().delete("/accounts/{lan.id}/token").status() == 204
+    expect renewed.get("/accounts").status() == 401
+    expect admin().delete("/accounts/99/token").status() == 404
   })
 }
