@@ -1,0 +1,99 @@
+// The production line: its stations, and what a piece's checks say about where it stands.
+import json { Json }
+import sql { Row }
+
+// In the order that a piece visits them.
+pub type Station = drying | machining | assembly | finishing
+pub Station is Json
+pub Station is Row
+
+pub fn Station.is_before(self, other: Station) -> Bool { Int(self) < Int(other) }
+
+// After `rework`, the piece is repaired and the same station checks it again.
+pub type Verdict = passed | rework | scrapped
+pub Verdict is Json
+pub Verdict is Row
+
+pub data Check is Row { station: Station, verdict: Verdict }
+
+// Returns none for a piece that's scrapped with no defect, since its loss would have no cause.
+pub fn verdict_for(defect_count: Size, is_scrapped: Bool) -> Verdict? {
+  claim (result == some(:passed)) == (defect_count == 0 and not is_scrapped)
+  claim (result == some(:rework)) == (defect_count > 0 and not is_scrapped)
+  claim (result == some(:scrapped)) == (defect_count > 0 and is_scrapped)
+
+  if defect_count == 0 {
+    return if is_scrapped { none } else { :passed }
+  }
+
+  if is_scrapped { :scrapped } else { :rework }
+}
+
+pub spec fn was_passed_at(checks: [Check], station: Station) -> Bool {
+  any check in checks { check.station == station and check.verdict == :passed }
+}
+
+fn has_pass(checks: [Check], station: Station) -> Bool {
+  checks.any(check => check.station == station and check.verdict == :passed)
+}
+
+// Returns the one station that may check the piece now, or none if it's finished or scrapped.
+pub fn next_station(checks: [Check]) -> Station? {
+  // No station is skipped, and none checks a piece that it has already passed.
+  claim if result is some(next) {
+    not was_passed_at(checks, next) and every earlier: Station {
+      if Int(earlier) < Int(next) { was_passed_at(checks, earlier) }
+    }
+  }
+
+  // No piece gets stuck on the line.
+  claim (result is none)
+    == ((any check in checks { check.verdict == :scrapped })
+      or (every station in Station.all { was_passed_at(checks, station) }))
+
+  if checks.any(check => check.verdict == :scrapped) { return none }
+  for station in Station.all {
+    if not has_pass(checks, station) { return station }
+  }
+
+  none
+}
+
+// A `pending` piece has had no defect so far, but still has a station to pass.
+pub type Outcome = first_pass | failed | pending
+pub Outcome is Json
+
+pub spec fn had_defect(checks: [Check]) -> Bool {
+  any check in checks { check.verdict != :passed }
+}
+
+pub spec fn passed_everywhere(checks: [Check]) -> Bool {
+  was_passed_at(checks, :drying)
+    and was_passed_at(checks, :machining)
+    and was_passed_at(checks, :assembly)
+    and was_passed_at(checks, :finishing)
+}
+
+// The order of the checks makes no difference.
+pub fn outcome(checks: [Check]) -> Outcome {
+  claim (result == :first_pass) == (passed_everywhere(checks) and not had_defect(checks))
+  claim (result == :failed) == had_defect(checks)
+
+  if checks.any(check => check.verdict != :passed) { return :failed }
+  if Station.all.all(station => has_pass(checks, station)) { :first_pass } else { :pending }
+}
+
+// What one station made of the piece, whatever happened to it at the others.
+pub fn outcome_at(checks: [Check], station: Station) -> Outcome {
+  spec was_rejected = any check in checks { check.station == station and check.verdict != :passed }
+  claim (result == :first_pass) == (was_passed_at(checks, station) and not was_rejected)
+  claim (result == :failed) == was_rejected
+
+  if checks.any(check => check.station == station and check.verdict != :passed) { return :failed }
+  if has_pass(checks, station) { :first_pass } else { :pending }
+}
+
+// However a repaired piece does afterward, it stays failed.
+pub proof fn failure_is_final(checks: [Check], later: [Check]) {
+  claim if had_defect(checks) { had_defect(checks + later) }
+}
