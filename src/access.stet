@@ -6,6 +6,7 @@ import keys
 import sql { Row }
 import server/auth
 import server/http { SignedIn, Staff }
+import server/row_ids
 import server/tables
 import server/verbs { NoDatabase }
 
@@ -15,6 +16,18 @@ import server/verbs { NoDatabase }
 pub type Role = buyer | inspector | supervisor | admin
 pub Role is Json
 pub Role is Row
+
+// Anyone who works at the factory, which is everyone but a buyer.
+pub check Inspector { pub readonly id: Int }
+
+pub Inspector is verbs.Caller<Text> {
+  checks = ["inspector"]
+  role = Int(Role.inspector)
+
+  fn admit(take by: SignedIn<Text>, _: (), edit _tx: NoDatabase) -> Inspector {
+    Inspector { id: account_id(by) }
+  }
+}
 
 // A supervisor or an admin.
 pub check Supervisor { pub readonly id: Int }
@@ -27,6 +40,8 @@ pub Supervisor is verbs.Caller<Text> {
     Supervisor { id: account_id(by) }
   }
 }
+
+pub fn Supervisor.as_inspector(self) -> Inspector { Inspector { id: @id } }
 
 pub type Admin = Staff<Text>
 
@@ -66,3 +81,37 @@ Accounts is tables.Shared {
 
 pub fn accounts(_: Supervisor) -> sql.Rows<Accounts> { Accounts.rows().read_only() }
 pub fn editable_accounts(_: Admin) -> sql.Writable<Accounts, sql.Everyone> { Accounts.rows() }
+
+// ## Defect types and checklists
+
+pub type DefectTypes {}
+
+DefectTypes is tables.Shared {
+  name = "defect_type"
+  fixed = ["code"]
+}
+
+pub DefectTypes is row_ids.Table {
+  Key = Int
+  fn column() -> row_ids.Column { DefectTypes.whole().ids_in("id") }
+}
+
+pub fn defect_types(_: Inspector) -> sql.Rows<DefectTypes> { DefectTypes.rows().read_only() }
+
+pub fn editable_defect_types(_: Supervisor) -> sql.Writable<DefectTypes, sql.Everyone> {
+  DefectTypes.rows()
+}
+
+pub type Checklists {}
+Checklists is tables.Shared { name = "checklist" }
+
+pub Checklists is row_ids.Table {
+  Key = Int
+  fn column() -> row_ids.Column { Checklists.whole().ids_in("id") }
+}
+
+pub fn checklists(_: Inspector) -> sql.Rows<Checklists> { Checklists.rows().read_only() }
+
+pub fn editable_checklists(_: Supervisor) -> sql.Writable<Checklists, sql.Everyone> {
+  Checklists.rows()
+}

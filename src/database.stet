@@ -1,5 +1,6 @@
 // The tables. `stet test` checks every statement in the program against them.
 import server/db
+import server/db_rules
 import server/idempotency_sql
 
 pub type Migrations {}
@@ -24,5 +25,31 @@ pub Migrations is db.Schema {
         insert into account (name, role) values ('admin', 'admin')
         """,
     ),
+    db.step(
+      "create_defect_type",
+      """
+        create table defect_type (
+          id bigserial primary key,
+          code text not null unique,
+          name text not null)
+        """,
+    ),
+    db.step(
+      "create_checklist",
+      """
+        create table checklist (
+          id bigserial primary key,
+          station text not null
+            check (station in ('drying', 'machining', 'assembly', 'finishing')),
+          defect_types text[] not null,
+          set_by bigint not null references account,
+          set_at timestamptz not null default now(),
+          unique (station, id));
+        insert into checklist (station, defect_types, set_by)
+        select station, array[]::text[], 1
+        from unnest(array['drying', 'machining', 'assembly', 'finishing']) as station
+        """,
+    ),
+    db_rules.on_update("checklist_is_final", "checklist", "false"),
   ]
 }

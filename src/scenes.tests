@@ -2,10 +2,11 @@
 import json
 import keys { FakeKeys }
 import server/db { Schema }
-import server/scenarios { TestClient, as_user }
+import server/scenarios { Reply, TestClient, as_user }
 import server/test_db
 import ./access { Role }
 import ./database
+import ./line { Station }
 import ./main
 
 const admin_token: Str = "the admin's token for tests"
@@ -28,4 +29,12 @@ pub data Person { id: Int, client: TestClient }
 pub fn add_person(name: Str, role: Role) -> Person {
   added = admin().post("/accounts", json.object().put("name", name).put("role", role).finish())
   Person { id: added.int_at("id"), client: with_token(name, added.text_at("token")) }
+}
+
+pub fn add_defect_type(code: Str) -> Reply {
+  admin().post("/defect-types", json.object().put("code", code).put("name", "Lỗi {code}").finish())
+}
+
+pub fn set_checklist(station: Station, codes: List<Text>) -> Reply {
+  admin().put("/checklists/{station.name}", json.object().put("defect_types", codes).finish())
 }
