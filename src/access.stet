@@ -115,3 +115,26 @@ pub fn checklists(_: Inspector) -> sql.Rows<Checklists> { Checklists.rows().read
 pub fn editable_checklists(_: Supervisor) -> sql.Writable<Checklists, sql.Everyone> {
   Checklists.rows()
 }
+
+// ## Orders
+
+pub type Orders {}
+
+Orders is tables.Shared {
+  name = "buyer_order"
+  fixed = ["buyer_id"]
+}
+
+pub Orders is row_ids.Table {
+  Key = Int
+  fn column() -> row_ids.Column { Orders.whole().ids_in("id") }
+}
+
+pub fn orders(_: Inspector) -> sql.Rows<Orders> { Orders.rows().read_only() }
+pub fn editable_orders(_: Supervisor) -> sql.Writable<Orders, sql.Everyone> { Orders.rows() }
+
+// A buyer sees their own, and the factory's people see them all.
+pub fn visible_orders(caller: SignedIn<Text>) -> sql.Rows<Orders> {
+  if caller.role >= Int(Role.inspector) { return Orders.rows().read_only() }
+  Orders.rows().where("buyer_id = {account_id(caller)}").read_only()
+}

@@ -51,5 +51,15 @@ pub Migrations is db.Schema {
         """,
     ),
     db_rules.on_update("checklist_is_final", "checklist", "false"),
+    db.step(
+      "create_buyer_order",
+      """
+        create table buyer_order (
+          id bigserial primary key,
+          buyer_id bigint not null references account,
+          reference text not null,
+          unique (buyer_id, reference))
+        """,
+    ),
   ]
 }

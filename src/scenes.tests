@@ -38,3 +38,8 @@ pub fn add_defect_type(code: Str) -> Reply {
 pub fn set_checklist(station: Station, codes: List<Text>) -> Reply {
   admin().put("/checklists/{station.name}", json.object().put("defect_types", codes).finish())
 }
+
+pub fn add_order(buyer: Person, reference: Str) -> Reply {
+  admin()
+    .post("/orders", json.object().put("buyer_id", buyer.id).put("reference", reference).finish())
+}

@@ -1,0 +1,38 @@
+// Buyers' orders. These are the only routes that a buyer may call.
+import error
+import json { Json }
+import sql { Row }
+import server/db { Page, Tx }
+import server/http { Created, SignedIn }
+import server/owned
+import server/row_ids { Id }
+import server/verbs { Verbs }
+import ./access { Orders, Role, Supervisor }
+import ./names { Name }
+
+pub fn add_routes(edit router: http.Router<Text>) {
+  router.change("POST /orders", add_order)
+  router.read("GET /orders", list_orders)
+}
+
+// The reference is the buyer's own, such as the number of their purchase order.
+data NewOrder is Json { buyer_id: Int, reference: Name }
+data Order is Json, Row { id: Id<Orders>, buyer_id: Int, reference: Text }
+
+fn add_order(supervisor: Supervisor, edit tx: Tx, new: NewOrder) -> Created<Order> {
+  role = tx.one<Role>("select role from {access.accounts(supervisor)} where id = {new.buyer_id}")
+  if role is not some(:buyer) {
+    fail error.bad_request("That isn't a buyer's account.", code: "unknown_buyer")
+  }
+
+  added = tx.execute_one<Order>("""
+    insert into {access.editable_orders(supervisor)} (buyer_id, reference)
+    values ({new.buyer_id}, {new.reference}) on conflict (buyer_id, reference) do nothing returning *
+    """)
+    else fail error.conflict("The buyer has an order with that reference.", code: "reference_taken")
+  Created(added)
+}
+
+fn list_orders(caller: SignedIn<Text>, paging: owned.Wanted<500>) -> Page<Order> {
+  db.page<Order>(access.visible_orders(caller), "id", paging.page())
+}
