@@ -138,3 +138,19 @@ pub fn visible_orders(caller: SignedIn<Text>) -> sql.Rows<Orders> {
   if caller.role >= Int(Role.inspector) { return Orders.rows().read_only() }
   Orders.rows().where("buyer_id = {account_id(caller)}").read_only()
 }
+
+// ## Pieces
+
+pub type Pieces {}
+
+Pieces is tables.Shared {
+  name = "piece"
+  fixed = ["serial", "started_on"]
+}
+
+pub Pieces is row_ids.Table {
+  Key = Int
+  fn column() -> row_ids.Column { Pieces.whole().ids_in("id") }
+}
+
+pub fn pieces(_: Inspector) -> sql.Writable<Pieces, sql.Everyone> { Pieces.rows() }

@@ -61,5 +61,22 @@ pub Migrations is db.Schema {
           unique (buyer_id, reference))
         """,
     ),
+    // The factory's day is Vietnam's, which is 7 hours ahead of UTC all year.
+    db.step(
+      "create_piece",
+      """
+        create table piece (
+          id bigserial primary key,
+          serial text not null unique,
+          model text not null,
+          lot text not null,
+          order_id bigint references buyer_order,
+          started_on date not null default (now() at time zone 'UTC' + interval '7 hours')::date);
+        create index piece_by_model on piece (model, id);
+        create index piece_by_lot on piece (lot, id);
+        create index piece_by_order on piece (order_id, serial);
+        create index piece_by_day on piece (started_on)
+        """,
+    ),
   ]
 }

@@ -43,3 +43,13 @@ pub fn add_order(buyer: Person, reference: Str) -> Reply {
   admin()
     .post("/orders", json.object().put("buyer_id", buyer.id).put("reference", reference).finish())
 }
+
+pub fn add_piece(
+  serial: Str,
+  model: Str = "CHAIR",
+  lot: Str = "L1",
+  order_id: Int? = none,
+) -> Reply {
+  body = json.object().put("serial", serial).put("model", model).put("lot", lot)
+  admin().post("/pieces", body.put("order_id", order_id).finish())
+}

@@ -1,0 +1,95 @@
+// The pieces of furniture, each known by the serial on its tag.
+import error
+import json { Json }
+import sql { Row }
+import time { Date }
+import server/db { Page, Tx }
+import server/http { Created }
+import server/owned
+import server/row_ids { Id }
+import server/verbs { Verbs }
+import ./access { Inspector, Pieces, Supervisor }
+import ./names { Code }
+
+pub fn add_routes(edit router: http.Router<Text>) {
+  router.change("POST /pieces", add_piece)
+  router.read("GET /pieces", list_pieces)
+  router.change("PATCH /pieces/:serial", correct_piece)
+}
+
+pub data Piece is Row {
+  id: Id<Pieces>,
+  serial: Text,
+  model: Code,
+  lot: Code,
+  order_id: Int?,
+  started_on: Date,
+}
+
+pub Piece is Json { writes_null = true }
+
+// Fails with 404 if no piece has the serial.
+pub fn find(inspector: Inspector, edit tx: Tx, serial: Code) -> Piece {
+  error.found(tx.one<Piece>("select * from {access.pieces(inspector)} where serial = {serial}"))
+}
+
+// A piece that's made for stock has no order.
+data NewPiece is Json { serial: Code, model: Code, lot: Code, order_id: Int? }
+
+fn add_piece(inspector: Inspector, edit tx: Tx, new: NewPiece) -> Created<Piece> {
+  require_order(inspector, edit tx, new.order_id)
+  added = tx.execute_one<Piece>("""
+    insert into {access.pieces(inspector)} (serial, model, lot, order_id)
+    values ({new.serial}, {new.model}, {new.lot}, {new.order_id})
+    on conflict (serial) do nothing returning *
+    """)
+    else fail error.conflict("Another piece has that serial.", code: "serial_taken")
+  Created(added)
+}
+
+fn require_order(inspector: Inspector, edit tx: Tx, order_id: Int?) {
+  id = order_id else return
+  if tx.one<Int>("select id from {access.orders(inspector)} where id = {id}") is none {
+    fail error.bad_request("That order doesn't exist.", code: "unknown_order")
+  }
+}
+
+data Labels is Json { model: Code, lot: Code, order_id: Int? }
+
+fn correct_piece(
+  supervisor: Supervisor,
+  edit tx: Tx,
+  serial: Code,
+  patch: http.Patch<Labels>,
+) -> Piece {
+  inspector = supervisor.as_inspector()
+  piece = find(inspector, edit tx, serial)
+  new = patch.applied_to(Labels { model: piece.model, lot: piece.lot, order_id: piece.order_id })
+  require_order(inspector, edit tx, new.order_id)
+
+  corrected = Piece { ..piece, model: new.model, lot: new.lot, order_id: new.order_id }
+  tx.save(access.pieces(inspector), piece, corrected)
+  corrected
+}
+
+// Picks the pieces for a list or a report. The days are those on which they were started, and both
+// ends are included.
+pub data Filter is http.Query { model: Code?, lot: Code?, order_id: Int?, from: Date?, to: Date? }
+
+pub fn matching(inspector: Inspector, filter: Filter) -> sql.Rows<Pieces> {
+  if filter.from is some(from) and filter.to is some(to) and from > to {
+    fail error.bad_request("`from` is after `to`.")
+  }
+
+  var rows = access.pieces(inspector).read_only()
+  if filter.model is some(model) { rows = rows.where("model = {model}") }
+  if filter.lot is some(lot) { rows = rows.where("lot = {lot}") }
+  if filter.order_id is some(order_id) { rows = rows.where("order_id = {order_id}") }
+  if filter.from is some(from) { rows = rows.where("started_on >= {from}") }
+  if filter.to is some(to) { rows = rows.where("started_on <= {to}") }
+  rows
+}
+
+fn list_pieces(inspector: Inspector, filter: Filter, paging: owned.Wanted<500>) -> Page<Piece> {
+  db.page<Piece>(matching(inspector, filter), "id", paging.page())
+}
