@@ -1,0 +1,20 @@
+fn trail_of(defect_type: Text, origin: Station) -> Trail {
+  passes = [
+    Pass { station: :drying, checklist: ["CRACK", "WARP"] },
+    Pass { station: :machining, checklist: ["BURR"] },
+    Pass { station: :assembly, checklist: ["BURR", "CRACK"] },
+  ]
+  Trail { origin, caught_at: :finishing, covered_by: covering(passes, defect_type) }
+}
+
+test "only the stations whose checklist covers a defect are blamed" {
+  expect trail_of("CRACK", :drying).missed_by() == [:drying, :assembly]
+  expect trail_of("STAIN", :drying).missed_by().is_empty()
+  expect trail_of("STAIN", :drying).distance() == 3
+}
+
+test "a station isn't blamed for a defect that began after it" {
+  expect trail_of("CRACK", :machining).missed_by() == [:assembly]
+  expect trail_of("CRACK", :finishing).missed_by().is_empty()
+  expect trail_of("CRACK", :finishing).distance() == 0
+}
