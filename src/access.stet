@@ -154,3 +154,29 @@ pub Pieces is row_ids.Table {
 }
 
 pub fn pieces(_: Inspector) -> sql.Writable<Pieces, sql.Everyone> { Pieces.rows() }
+
+// ## Checks and their defects
+
+pub type Checks {}
+Checks is tables.Shared { name = "piece_check" }
+
+pub Checks is row_ids.Table {
+  Key = Int
+  fn column() -> row_ids.Column { Checks.whole().ids_in("id") }
+}
+
+pub fn checks(_: Inspector) -> sql.Writable<Checks, sql.Everyone> { Checks.rows() }
+
+pub type Defects {}
+
+Defects is tables.Shared {
+  name = "defect"
+  fixed = ["check_id", "defect_type", "covered_by"]
+}
+
+pub Defects is row_ids.Table {
+  Key = Int
+  fn column() -> row_ids.Column { Defects.whole().ids_in("id") }
+}
+
+pub fn defects(_: Inspector) -> sql.Writable<Defects, sql.Everyone> { Defects.rows() }

@@ -78,5 +78,34 @@ pub Migrations is db.Schema {
         create index piece_by_day on piece (started_on)
         """,
     ),
+    db.step(
+      "create_piece_check",
+      """
+        create table piece_check (
+          id bigserial primary key,
+          piece_id bigint not null references piece,
+          station text not null,
+          attempt integer not null check (attempt >= 1),
+          verdict text not null check (verdict in ('passed', 'rework', 'scrapped')),
+          checklist_id bigint not null,
+          inspector_id bigint not null references account,
+          checked_at timestamptz not null default now(),
+          foreign key (station, checklist_id) references checklist (station, id),
+          unique (piece_id, station, attempt))
+        """,
+    ),
+    db.step(
+      "create_defect",
+      """
+        create table defect (
+          id bigserial primary key,
+          check_id bigint not null references piece_check,
+          defect_type text not null references defect_type (code),
+          origin text not null check (origin in ('drying', 'machining', 'assembly', 'finishing')),
+          repair_cost bigint not null check (repair_cost between 0 and 1000000000),
+          covered_by text[] not null);
+        create index defect_by_check on defect (check_id)
+        """,
+    ),
   ]
 }

@@ -11,6 +11,7 @@ import server/http
 import ./access { Role }
 import ./accounts
 import ./database
+import ./checks
 import ./pieces
 import ./orders
 import ./checklists
@@ -20,6 +21,7 @@ fn add_routes(edit router: http.Router<Text>) {
   checklists.add_routes(edit router)
   orders.add_routes(edit router)
   pieces.add_routes(edit router)
+  checks.add_routes(edit router)
   router.health("/healthz", () => true)
 }
 

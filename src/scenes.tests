@@ -1,6 +1,7 @@
 // Helpers for the tests that run the real server, beside an empty database.
-import json
+import json { Json }
 import keys { FakeKeys }
+import uuid
 import server/db { Schema }
 import server/scenarios { Reply, TestClient, as_user }
 import server/test_db
@@ -52,4 +53,31 @@ pub fn add_piece(
 ) -> Reply {
   body = json.object().put("serial", serial).put("model", model).put("lot", lot)
   admin().post("/pieces", body.put("order_id", order_id).finish())
+}
+
+pub data Fault is Json { defect_type: Text, origin: Station, repair_cost: Int }
+
+pub fn fault(defect_type: Str, origin: Station, repair_cost: Int) -> Fault {
+  Fault { defect_type, origin, repair_cost }
+}
+
+pub fn check_body(station: Station, defects: List<Fault>, scrapped: Bool = false) -> Text {
+  json.object().put("station", station).put("defects", defects).put("scrapped", scrapped).finish()
+}
+
+pub fn with_new_key(client: TestClient) -> TestClient {
+  client.with_header("idempotency-key", "{uuid.v4(Random.bytes(16))}")
+}
+
+pub fn inspect(
+  serial: Str,
+  station: Station,
+  defects: List<Fault> = [],
+  scrapped: Bool = false,
+) -> Reply {
+  with_new_key(admin()).post("/pieces/{serial}/checks", check_body(station, defects, scrapped))
+}
+
+pub fn pass_at(serial: Str, stations: [Station]) {
+  for station in stations { expect inspect(serial, station).status() == 201 }
 }

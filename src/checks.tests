@@ -1,0 +1,81 @@
+import keys
+import server/scenarios
+import ./scenes {
+  add_defect_type, add_piece, admin, fault, inspect, pass_at, server_keys, set_checklist,
+  with_new_key, with_server,
+}
+
+with scenarios
+with Keys, keys.KeyChecks = server_keys()
+
+fn with_piece(scene: fn()) {
+  with_server(() => {
+    _ = add_defect_type("CRACK")
+    _ = add_piece("P1")
+    scene()
+  })
+}
+
+test "a piece goes through the stations in order, and is checked again after a repair" {
+  with_piece(() => {
+    expect inspect("P1", :machining).text_at("error") == "The piece is at drying."
+    pass_at("P1", [:drying])
+    expect inspect("P1", :drying).text_at("code") == "wrong_station"
+    expect admin().get("/pieces/P1").text_at("outcome") == "pending"
+
+    expect inspect("P1", :machining, [fault("CRACK", :drying, 5)]).text_at("verdict") == "rework"
+    expect inspect("P1", :assembly).text_at("code") == "wrong_station"
+    expect inspect("P1", :machining).int_at("attempt") == 2
+    pass_at("P1", [:assembly, :finishing])
+    expect inspect("P1", :finishing).text_at("code") == "off_the_line"
+
+    history = admin().get("/pieces/P1")
+    expect history.text_at("outcome") == "failed" and history.json_at("next_station") == "null"
+    expect history.int_at("checks.size") == 5 and history.int_at("checks.2.defects.size") == 0
+    expect history.int_at("checks.1.defects.0.repair_cost") == 5
+  })
+}
+
+test "a scrapped piece is checked no more" {
+  with_piece(() => {
+    expect inspect("P1", :drying, scrapped: true).text_at("code") == "no_defect"
+    expect inspect("P1", :drying, [fault("CRACK", :drying, 5)], true).text_at("verdict")
+      == "scrapped"
+    expect inspect("P1", :drying).text_at("code") == "off_the_line"
+  })
+}
+
+test "a check that's refused saves nothing" {
+  with_piece(() => {
+    good = fault("CRACK", :drying, 5)
+    expect inspect("P2", :drying).status() == 404
+    expect inspect("P1", :drying, [good, fault("MOLD", :drying, 5)]).text_at("code")
+      == "unknown_defect_type"
+    expect inspect("P1", :drying, [good, fault("CRACK", :assembly, 5)]).text_at("code")
+      == "origin_too_late"
+    for cost in [-1, 1_000_000_001] {
+      expect inspect("P1", :drying, [good, fault("CRACK", :drying, cost)]).status() == 400
+    }
+
+    expect with_new_key(admin()).post("/pieces/P1/checks", `{"station":"drying"}`).status() == 400
+    expect admin().post("/pieces/P1/checks", `{"station":"drying","defects":[]}`).status() == 400
+    expect admin().get("/pieces/P1").int_at("checks.size") == 0
+  })
+}
+
+test "blame follows the checklist that a station had when it passed the piece" {
+  with_piece(() => {
+    _ = set_checklist(:drying, ["CRACK"])
+    _ = set_checklist(:machining, ["CRACK"])
+    pass_at("P1", [:drying])
+    _ = inspect("P1", :machining, [fault("CRACK", :machining, 5)])
+    _ = set_checklist(:machining, [])
+    pass_at("P1", [:machining, :assembly])
+    _ = set_checklist(:drying, [])
+    _ = set_checklist(:assembly, ["CRACK"])
+
+    caught = inspect("P1", :finishing, [fault("CRACK", :drying, 5)])
+    expect caught.json_at("defects.0.missed_by") == `["drying"]`
+    expect caught.int_at("defects.size") == 1 and caught.int_at("defects.0.distance") == 3
+  })
+}
