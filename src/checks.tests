@@ -1,8 +1,12 @@
 import keys
+import sql
+import tasks
+import server/db
 import server/scenarios
+import server/test_db
 import ./scenes {
-  add_defect_type, add_piece, admin, fault, inspect, pass_at, server_keys, set_checklist,
-  with_new_key, with_server,
+  add_defect_type, add_person, add_piece, admin, check_body, fault, inspect, pass_at, server_keys,
+  set_checklist, with_new_key, with_server,
 }
 
 with scenarios
@@ -77,5 +81,64 @@ test "blame follows the checklist that a station had when it passed the piece" {
     caught = inspect("P1", :finishing, [fault("CRACK", :drying, 5)])
     expect caught.json_at("defects.0.missed_by") == `["drying"]`
     expect caught.int_at("defects.size") == 1 and caught.int_at("defects.0.distance") == 3
+  })
+}
+
+test "when inspectors pass or scrap a piece at once, only one of them is recorded" {
+  with_piece(() => {
+    clients = ["mai", "nam", "hoa"].map(name => with_new_key(add_person(name, :inspector).client))
+    pass = check_body(:drying, [])
+    bodies = [pass, pass, check_body(:drying, [fault("CRACK", :drying, 5)], scrapped: true)]
+    statuses = simulate(only: [], () => {
+      tasks.map_index(3, i => clients[i].post("/pieces/P1/checks", bodies[i]).status())
+    })
+
+    expect statuses.sorted() == [201, 409, 409]
+    expect admin().get("/pieces/P1").int_at("checks.size") == 1
+  })
+}
+
+test "a retry doesn't charge a repair twice, whatever went wrong the first time" {
+  set_time_limit(3m)
+  with_piece(() => {
+    client = admin().with_header("idempotency-key", "k")
+    body = check_body(:drying, [fault("CRACK", :drying, 5)])
+    _ = simulate(() => client.post("/pieces/P1/checks", body))
+    expect client.post("/pieces/P1/checks", body).status() == 201
+    expect test_db.rows("select count(*), sum(repair_cost) from defect") == [["1", "5"]]
+  })
+}
+
+fn breaks(rule: Str, statement: sql.Statement) -> Bool {
+  with db.Pool = db.new_pool(), db.Db = test_db.of_scene() {
+    _ = db.execute(statement) catch e { return e.operator_message().contains(rule) }
+  }
+
+  false
+}
+
+test "the database itself refuses to undo a check, or to let one disagree with its defects" {
+  with_piece(() => {
+    pass_at("P1", [:drying])
+    _ = inspect("P1", :machining, [fault("CRACK", :drying, 5)])
+    expect breaks("check_is_final", "update piece_check set inspector_id = 1")
+    expect breaks("check_is_kept", "delete from piece_check where verdict = 'passed'")
+    expect breaks("defect_is_kept", "delete from defect")
+    expect breaks("defect_begins_before_it_is_caught", "update defect set origin = 'assembly'")
+    expect breaks("checklist_is_final", "update checklist set defect_types = array['CRACK']")
+    expect breaks(
+      "passed_means_no_defect",
+      """
+        insert into defect (check_id, defect_type, origin, repair_cost, covered_by)
+        select id, 'CRACK', 'drying', 5, array[]::text[] from piece_check where verdict = 'passed'
+        """,
+    )
+    expect breaks(
+      "leaves_station_once",
+      """
+        insert into piece_check (piece_id, station, attempt, verdict, checklist_id, inspector_id)
+        select piece_id, station, 2, verdict, checklist_id, 1 from piece_check where verdict = 'passed'
+        """,
+    )
   })
 }

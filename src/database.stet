@@ -107,5 +107,32 @@ pub Migrations is db.Schema {
         create index defect_by_check on defect (check_id)
         """,
     ),
+    db_rules.on_update("check_is_final", "piece_check", "false"),
+    db_rules.on_delete("check_is_kept", "piece_check", "false"),
+    db_rules.on_delete("defect_is_kept", "defect", "false"),
+
+    // The yield reads verdicts alone, so they have to agree with the defects.
+    db_rules.always(
+      "passed_means_no_defect",
+      "piece_check",
+      "(verdict = 'passed') = (not exists (select 1 from defect where check_id = piece_check.id))",
+    ),
+    db_rules.always(
+      "defect_begins_before_it_is_caught",
+      "defect",
+      """
+        exists (
+          select 1 from piece_check where piece_check.id = defect.check_id
+            and array_position(array['drying', 'machining', 'assembly', 'finishing'], defect.origin)
+              <= array_position(array['drying', 'machining', 'assembly', 'finishing'], station))
+        """,
+    ),
+    db.step(
+      "leave_each_station_once",
+      """
+        create unique index leaves_station_once on piece_check (piece_id, station)
+        where verdict <> 'rework'
+        """,
+    ),
   ]
 }
