@@ -11,6 +11,7 @@ import server/http
 import ./access { Role }
 import ./accounts
 import ./database
+import ./reports
 import ./checks
 import ./pieces
 import ./orders
@@ -22,6 +23,7 @@ fn add_routes(edit router: http.Router<Text>) {
   orders.add_routes(edit router)
   pieces.add_routes(edit router)
   checks.add_routes(edit router)
+  reports.add_routes(edit router)
   router.health("/healthz", () => true)
 }
 

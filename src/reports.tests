@@ -1,0 +1,69 @@
+import keys
+import server/scenarios
+import ./scenes {
+  add_defect_type, add_person, add_piece, admin, fault, inspect, pass_at, server_keys,
+  set_checklist, with_server,
+}
+
+with scenarios
+with Keys, keys.KeyChecks = server_keys()
+
+// Six pieces: two clean, one repaired at two stations, one scrapped, and two still on the line.
+fn with_a_days_work(scene: fn()) {
+  with_server(() => {
+    for code in ["CRACK", "LOOSE", "RUN"] { _ = add_defect_type(code) }
+    _ = set_checklist(:drying, ["CRACK"])
+    _ = set_checklist(:assembly, ["CRACK", "LOOSE"])
+
+    for serial in ["CLEAN-1", "CLEAN-2"] {
+      _ = add_piece(serial, "CHAIR", "L1")
+      pass_at(serial, Station.all)
+    }
+
+    _ = add_piece("REPAIRED", "CHAIR", "L2")
+    pass_at("REPAIRED", [:drying, :machining])
+    _ = inspect("REPAIRED", :assembly, [
+      fault("LOOSE", :machining, 30_000),
+      fault("LOOSE", :machining, 20_000),
+    ])
+    pass_at("REPAIRED", [:assembly])
+    _ = inspect("REPAIRED", :finishing, [
+      fault("CRACK", :drying, 200_000),
+      fault("RUN", :finishing, 70_000),
+    ])
+    pass_at("REPAIRED", [:finishing])
+
+    _ = add_piece("SCRAPPED", "TABLE", "L2")
+    pass_at("SCRAPPED", [:drying])
+    _ = inspect("SCRAPPED", :machining, [fault("CRACK", :drying, 500_000)], scrapped: true)
+
+    _ = add_piece("STARTED", "TABLE", "L3")
+    pass_at("STARTED", [:drying])
+    _ = add_piece("NEW", "TABLE", "L3")
+    scene()
+  })
+}
+
+// Returns the pieces that passed the first time, failed and are pending, and then the percentage.
+fn yield_of(query: Str) -> Text {
+  report = admin().get("/reports/yield?{query}")
+  ["first_pass", "failed", "pending", "percent"].map(name => report.json_at(name)).join(" ")
+}
+
+test "a repaired piece isn't a first-time pass, and its four defects make one failed piece" {
+  with_a_days_work(() => {
+    expect yield_of("") == "2 2 2 50.00"
+    expect yield_of("model=CHAIR") == "2 1 0 66.66"
+    expect yield_of("lot=L2") == "0 2 0 0.00"
+    expect yield_of("lot=L3") == "0 0 2 null"
+    expect yield_of("lot=L4") == "0 0 0 null"
+
+    report = admin().get("/reports/yield")
+    expect report.int_at("pieces") == 6
+    expect report.json_at("stations.0")
+      == `{"station":"drying","first_pass":5,"failed":0,"percent":100.00}`
+    expect report.json_at("stations.1")
+      == `{"station":"machining","first_pass":3,"failed":1,"percent":75.00}`
+    expect add_person("mai", :inspector).client.get("/reports/yield").status() == 403
+  })
+}

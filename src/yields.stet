@@ -1,0 +1,87 @@
+// First-pass yield: the share of pieces that passed without rework.
+import json { Json }
+import ./line { Check, Outcome, Station, had_defect, passed_everywhere }
+
+// So many pieces had the same checks. A year's pieces make few groups, since most go the same way.
+pub data Group { checks: List<Check>, pieces: Size }
+
+pub type Percent = Decimal(2)
+
+// Returns none if no piece has passed or failed yet.
+pub fn percent(first_pass: Int, failed: Int) -> Percent? {
+  require first_pass >= 0 and failed >= 0
+  claim (result is none) == (first_pass + failed == 0)
+  claim if result is some(share) { share.units == first_pass * 10_000 / (first_pass + failed) }
+
+  // Rounding never hides a failure, however many pieces passed.
+  claim if result is some(share) { (share.units >= 10_000) == (failed == 0) }
+
+  if first_pass + failed == 0 { return none }
+  Percent.units(first_pass * 10_000 / (first_pass + failed))
+}
+
+// Leaves out the pieces that the station hasn't checked.
+pub data StationYield { station: Station, first_pass: Int, failed: Int, percent: Percent? }
+StationYield is Json { writes_null = true }
+
+pub data Yield {
+  pieces: Int,
+  first_pass: Int,
+  failed: Int,
+  pending: Int,
+  percent: Percent?,
+  stations: List<StationYield>,
+}
+
+pub Yield is Json { writes_null = true }
+
+pub fn of(groups: [Group]) -> Yield {
+  claim result.first_pass == groups.sum(group => {
+    if passed_everywhere(group.checks) and not had_defect(group.checks) { group.pieces } else { 0 }
+  })
+
+  // A piece fails once, however many defects it had and at however many stations.
+  claim result.failed
+    == groups.sum(group => if had_defect(group.checks) { group.pieces } else { 0 })
+
+  // Every piece is counted, and none twice.
+  claim result.pieces == groups.sum(group => group.pieces)
+  claim result.first_pass + result.failed + result.pending == result.pieces
+  claim result.percent == percent(result.first_pass, result.failed)
+
+  var first_pass = 0, failed = 0, pending = 0
+  for group in groups {
+    match line.outcome(group.checks) {
+      :first_pass => first_pass += group.pieces
+      :failed => failed += group.pieces
+      :pending => pending += group.pieces
+    }
+  }
+
+  Yield {
+    pieces: first_pass + failed + pending,
+    first_pass,
+    failed,
+    pending,
+    percent: percent(first_pass, failed),
+    stations: Station.all.map(station => at_station(groups, station)),
+  }
+}
+
+fn at_station(groups: [Group], station: Station) -> StationYield {
+  first_pass = count_at(groups, station, :first_pass)
+  failed = count_at(groups, station, :failed)
+  StationYield { station, first_pass, failed, percent: percent(first_pass, failed) }
+}
+
+fn count_at(groups: [Group], station: Station, wanted: Outcome) -> Int {
+  groups.sum(group => if line.outcome_at(group.checks, station) == wanted {
+    group.pieces
+  } else {
+    0
+  })
+}
+
+expect percent(0, 0) is none
+expect percent(2, 1) == some(66.66)
+expect percent(999_999, 1) == some(99.99)
