@@ -5,12 +5,14 @@ import server/db { Tx }
 import server/http
 import server/verbs { Verbs }
 import ./access { Supervisor }
+import ./escapes { Escapes }
 import ./line { Check, Station, Verdict }
 import ./pieces { Filter }
 import ./yields { Yield }
 
 pub fn add_routes(edit router: http.Router<Text>) {
   router.query("GET /reports/yield", report_yield)
+  router.query("GET /reports/escapes", report_escapes)
 }
 
 // The lists run side by side, with an item for each check. A piece with no checks has neither.
@@ -35,4 +37,16 @@ fn report_yield(supervisor: Supervisor, edit tx: Tx, filter: Filter) -> Yield {
     group by stations, verdicts
     """)
   yields.of(rows.map(row => row.group()))
+}
+
+fn report_escapes(supervisor: Supervisor, edit tx: Tx, filter: Filter) -> Escapes {
+  inspector = supervisor.as_inspector()
+  escapes.of(tx.all<escapes.Group>("""
+    select origin, station as caught_at, covered_by,
+      count(*) as defects, sum(repair_cost)::bigint as cost
+    from {access.defects(inspector)}
+    join {access.checks(inspector)} on piece_check.id = defect.check_id
+    join {pieces.matching(inspector, filter)} on piece.id = piece_check.piece_id
+    group by origin, station, covered_by
+    """))
 }

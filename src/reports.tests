@@ -1,5 +1,5 @@
 import keys
-import server/scenarios
+import server/scenarios { Reply }
 import ./scenes {
   add_defect_type, add_person, add_piece, admin, fault, inspect, pass_at, server_keys,
   set_checklist, with_server,
@@ -66,4 +66,33 @@ test "a repaired piece isn't a first-time pass, and its four defects make one fa
       == `{"station":"machining","first_pass":3,"failed":1,"percent":75.00}`
     expect add_person("mai", :inspector).client.get("/reports/yield").status() == 403
   })
+}
+
+test "cost goes to the station that caused a defect, and not the one that caught it" {
+  with_a_days_work(() => {
+    report = admin().get("/reports/escapes")
+    expect report.json_at("total") == `{"defects":5,"cost":820000}`
+    expect column(report, "caused.cost") == "700000 50000 0 70000"
+    expect column(report, "caught_at.drying.defects") == "0 0 0 0"
+    expect column(report, "caught_at.machining.defects") == "1 0 0 0"
+    expect column(report, "caught_at.assembly.defects") == "0 2 0 0"
+    expect column(report, "caught_at.finishing.cost") == "200000 0 0 70000"
+    expect column(admin().get("/reports/escapes?model=TABLE"), "caused.cost") == "500000 0 0 0"
+  })
+}
+
+test "the table shows how far defects traveled, and blames only where a checklist covers them" {
+  with_a_days_work(() => {
+    report = admin().get("/reports/escapes")
+    expect List.filled_by(4, i => report.int_at("by_distance.{i}.defects")) == [1, 3, 0, 1]
+    expect report.json_at("mean_distance") == "1.20"
+    expect column(report, "mean_distance") == "2.00 1.00 null 0.00"
+    expect column(report, "missed") == "2 0 1 0"
+    expect column(report, "not_on_checklist") == "0 3 0 0"
+    expect admin().get("/reports/escapes?lot=L1").json_at("mean_distance") == "null"
+  })
+}
+
+fn column(report: Reply, path: Str) -> Text {
+  List.filled_by(4, i => report.json_at("stations.{i}.{path}")).join(" ")
 }
