@@ -1,8 +1,10 @@
 // The supervisors' reports. Postgres groups the rows that are alike, so a report's memory doesn't
 // grow with the number of pieces.
+import json { Json }
 import sql { Row }
-import server/db { Tx }
+import server/db { Page, Tx }
 import server/http
+import server/owned
 import server/verbs { Verbs }
 import ./access { Supervisor }
 import ./escapes { Escapes }
@@ -13,6 +15,7 @@ import ./yields { Yield }
 pub fn add_routes(edit router: http.Router<Text>) {
   router.query("GET /reports/yield", report_yield)
   router.query("GET /reports/escapes", report_escapes)
+  router.query("GET /reports/causes", report_causes)
 }
 
 // The lists run side by side, with an item for each check. A piece with no checks has neither.
@@ -49,4 +52,44 @@ fn report_escapes(supervisor: Supervisor, edit tx: Tx, filter: Filter) -> Escape
     join {pieces.matching(inspector, filter)} on piece.id = piece_check.piece_id
     group by origin, station, covered_by
     """))
+}
+
+type Dimension = model | lot
+data Split is http.Query { by: List<Dimension> = [] }
+
+// A cause is a type of defect at the station where it began. It has a model or a lot only if the
+// report is split by that.
+data Cause is Json, Row {
+  origin: Station,
+  defect_type: Text,
+  model: Text?,
+  lot: Text?,
+  cost: Int,
+  defects: Int,
+  pieces: Int,
+}
+
+fn report_causes(
+  supervisor: Supervisor,
+  edit tx: Tx,
+  filter: Filter,
+  split: Split,
+  paging: owned.Wanted<500>,
+) -> Page<Cause> {
+  inspector = supervisor.as_inspector()
+  causes: sql.Rows<Cause> = """
+    select origin, defect_type,
+      case when {split.by.has(:model)} then model end as model,
+      case when {split.by.has(:lot)} then lot end as lot,
+      sum(repair_cost)::bigint as cost, count(*) as defects, count(distinct piece.id) as pieces
+    from {access.defects(inspector)}
+    join {access.checks(inspector)} on piece_check.id = defect.check_id
+    join {pieces.matching(inspector, filter)} on piece.id = piece_check.piece_id
+    group by 1, 2, 3, 4
+    """
+  tx.page<Cause>(
+    causes,
+    "cost desc, origin desc, defect_type desc, model desc, lot desc",
+    paging.page(),
+  )
 }

@@ -1,3 +1,4 @@
+import json
 import keys
 import server/scenarios { Reply }
 import ./scenes {
@@ -95,4 +96,49 @@ test "the table shows how far defects traveled, and blames only where a checklis
 
 fn column(report: Reply, path: Str) -> Text {
   List.filled_by(4, i => report.json_at("stations.{i}.{path}")).join(" ")
+}
+
+// Follows the pages to the end, and returns each cause as its JSON.
+fn causes(query: Str) -> List<Text> {
+  var found = List<Text>(), after = ""
+  loop {
+    page = admin().get("/reports/causes?{query}&after={after}")
+    for i in 0..page.int_at("items.size") { found.push(page.json_at("items.{i}")) }
+    after = json.parse(page.body).at("next").opt_text() else return found
+  }
+}
+
+test "causes are ranked by cost, and can be split by model and by lot" {
+  with_a_days_work(() => {
+    expect causes("") == [
+      `{"origin":"drying","defect_type":"CRACK","cost":700000,"defects":2,"pieces":2}`,
+      `{"origin":"finishing","defect_type":"RUN","cost":70000,"defects":1,"pieces":1}`,
+      `{"origin":"machining","defect_type":"LOOSE","cost":50000,"defects":2,"pieces":1}`,
+    ]
+    expect causes("by=model")[..2] == [
+      `{"origin":"drying","defect_type":"CRACK","model":"TABLE","cost":500000,"defects":1,"pieces":1}`,
+      `{"origin":"drying","defect_type":"CRACK","model":"CHAIR","cost":200000,"defects":1,"pieces":1}`,
+    ]
+    expect causes("by=lot")[0]
+      == `{"origin":"drying","defect_type":"CRACK","lot":"L2","cost":700000,"defects":2,"pieces":2}`
+    expect causes("by=model&by=lot")[0].contains(`"model":"TABLE","lot":"L2","cost":500000`)
+    expect causes("model=CHAIR")[0].contains(`"cost":200000`)
+    expect causes("lot=L1").is_empty()
+    expect admin().get("/reports/causes?by=color").status() == 400
+  })
+}
+
+test "causes of the same cost are each on one page" {
+  with_server(() => {
+    _ = add_defect_type("CRACK")
+    _ = add_defect_type("WARP")
+    for (serial, model, lot) in [("A", "CHAIR", "L1"), ("B", "CHAIR", "L2"), ("C", "TABLE", "L1")] {
+      _ = add_piece(serial, model, lot)
+      _ = inspect(serial, :drying, [fault("CRACK", :drying, 0), fault("WARP", :drying, 0)])
+    }
+
+    for (split, count) in [("", 2), ("by=model", 4), ("by=lot", 4), ("by=model&by=lot", 6)] {
+      expect causes(split).size == count and causes("{split}&limit=1") == causes(split)
+    }
+  })
 }
