@@ -9,6 +9,7 @@ import server/http { SignedIn, Staff }
 import server/row_ids
 import server/tables
 import server/verbs { NoDatabase }
+import ./line { Verdict }
 
 // ## Callers
 
@@ -180,3 +181,30 @@ pub Defects is row_ids.Table {
 }
 
 pub fn defects(_: Inspector) -> sql.Writable<Defects, sql.Everyone> { Defects.rows() }
+
+// ## What a buyer sees of the checks
+
+// It has no check's id, since a gap between two would hint at rework that the buyer isn't shown.
+pub data FinalInspection is Json, Row {
+  serial: Text,
+  model: Text,
+  attempt: Int,
+  verdict: Verdict,
+  checked_at: Moment,
+  defects: List<Text>,  // the names of their types
+}
+
+// There are none if the order is another buyer's.
+pub fn final_inspections(caller: SignedIn<Text>, order_id: Int) -> sql.Rows<FinalInspection> {
+  """
+    select serial, model, attempt, verdict, checked_at,
+      array(
+        select defect_type.name from {Defects.rows()}
+        join {DefectTypes.rows()} on defect_type.code = defect.defect_type
+        where defect.check_id = piece_check.id order by defect.id) as defects
+    from {visible_orders(caller)}
+    join {Pieces.rows()} on piece.order_id = buyer_order.id
+    join {Checks.rows()} on piece_check.piece_id = piece.id
+    where buyer_order.id = {order_id} and station = 'finishing'
+    """
+}

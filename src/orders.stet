@@ -7,12 +7,13 @@ import server/http { Created, SignedIn }
 import server/owned
 import server/row_ids { Id }
 import server/verbs { Verbs }
-import ./access { Orders, Role, Supervisor }
+import ./access { FinalInspection, Orders, Role, Supervisor }
 import ./names { Name }
 
 pub fn add_routes(edit router: http.Router<Text>) {
   router.change("POST /orders", add_order)
   router.read("GET /orders", list_orders)
+  router.query("GET /orders/:id/final-inspections", list_final_inspections)
 }
 
 // The reference is the buyer's own, such as the number of their purchase order.
@@ -35,4 +36,15 @@ fn add_order(supervisor: Supervisor, edit tx: Tx, new: NewOrder) -> Created<Orde
 
 fn list_orders(caller: SignedIn<Text>, paging: owned.Wanted<500>) -> Page<Order> {
   db.page<Order>(access.visible_orders(caller), "id", paging.page())
+}
+
+// Another buyer's order gets 404, as if it didn't exist.
+fn list_final_inspections(
+  caller: SignedIn<Text>,
+  edit tx: Tx,
+  id: Int,
+  paging: owned.Wanted<500>,
+) -> Page<FinalInspection> {
+  _ = error.found(tx.find<Order>(access.visible_orders(caller), id))
+  tx.page<FinalInspection>(access.final_inspections(caller, id), "serial, attempt", paging.page())
 }

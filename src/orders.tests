@@ -1,6 +1,9 @@
+import json
 import keys
 import server/scenarios
-import ./scenes { add_person, server_keys, with_server }
+import ./scenes {
+  add_defect_type, add_person, add_piece, admin, fault, inspect, pass_at, server_keys, with_server,
+}
 
 with scenarios
 with Keys, keys.KeyChecks = server_keys()
@@ -17,5 +20,46 @@ test "an order is for a buyer, who sees only their own" {
     listed = bo.client.get("/orders")
     expect listed.int_at("items.size") == 1 and listed.int_at("items.0.buyer_id") == bo.id
     expect mai.client.get("/orders").int_at("items.size") == 2
+  })
+}
+
+test "a buyer sees their order's checks at finishing, with no costs, causes or earlier checks" {
+  with_server(() => {
+    (ann, bo) = (add_person("ann", :buyer), add_person("bo", :buyer))
+    (anns, bos) =
+      (scenes.add_order(ann, "PO-1").int_at("id"), scenes.add_order(bo, "PO-2").int_at("id"))
+    for code in ["CRACK", "RUN"] { _ = add_defect_type(code) }
+    for (serial, order_id) in [("A1", anns), ("A2", anns), ("B1", bos)] {
+      _ = add_piece(serial, order_id: order_id)
+      _ = inspect(serial, :drying, [fault("CRACK", :drying, 111)])
+      pass_at(serial, [:drying, :machining, :assembly])
+    }
+
+    _ = inspect("A1", :finishing, [fault("RUN", :finishing, 222)])
+    for serial in ["A1", "B1"] { pass_at(serial, [:finishing]) }
+
+    path = "/orders/{anns}/final-inspections"
+    seen = ann.client.get(path)
+    expect seen.int_at("items.size") == 2
+    for i, (verdict, defects) in [("rework", `["Lỗi RUN"]`), ("passed", "[]")] {
+      expect seen.json_at("items.{i}")
+        == json.object()
+          .put("serial", "A1")
+          .put("model", "CHAIR")
+          .put("attempt", i + 1)
+          .put("verdict", verdict)
+          .put("checked_at", seen.text_at("items.{i}.checked_at"))
+          .put("defects", json.decode<List<Text>>(defects))
+          .finish()
+    }
+
+    expect admin().get(path).body == seen.body
+    expect bo.client.get(path).status() == 404
+    expect bo.client.get(path).body == bo.client.get("/orders/99/final-inspections").body
+
+    // The inspections go with a piece that's moved to another order.
+    expect admin().patch("/pieces/A1", json.object().put("order_id", bos).finish()).status() == 200
+    expect ann.client.get(path).int_at("items.size") == 0
+    expect bo.client.get("/orders/{bos}/final-inspections").int_at("items.size") == 3
   })
 }
