@@ -182,6 +182,11 @@ pub Defects is row_ids.Table {
 
 pub fn defects(_: Inspector) -> sql.Writable<Defects, sql.Everyone> { Defects.rows() }
 
+pub type Corrections {}
+Corrections is tables.Shared { name = "correction" }
+
+pub fn corrections(_: Supervisor) -> sql.Writable<Corrections, sql.Everyone> { Corrections.rows() }
+
 // ## What a buyer sees of the checks
 
 // It has no check's id, since a gap between two would hint at rework that the buyer isn't shown.

@@ -89,7 +89,7 @@ fn record_check(
   Created(view_of(added, defects_of(inspector, edit tx, piece)))
 }
 
-fn require_origin(origin: Station, caught_at: Station) {
+pub fn require_origin(origin: Station, caught_at: Station) {
   if caught_at.is_before(origin) {
     fail error.bad_request("A defect can't begin after it's caught.", code: "origin_too_late")
   }

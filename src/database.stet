@@ -134,5 +134,20 @@ pub Migrations is db.Schema {
         where verdict <> 'rework'
         """,
     ),
+    db.step(
+      "create_correction",
+      """
+        create table correction (
+          id bigserial primary key,
+          defect_id bigint not null references defect,
+          old_origin text not null,
+          new_origin text not null,
+          old_cost bigint not null,
+          new_cost bigint not null,
+          supervisor_id bigint not null references account,
+          corrected_at timestamptz not null default now());
+        create index correction_by_defect on correction (defect_id, id)
+        """,
+    ),
   ]
 }

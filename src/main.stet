@@ -11,6 +11,7 @@ import server/http
 import ./access { Role }
 import ./accounts
 import ./database
+import ./corrections
 import ./reports
 import ./checks
 import ./pieces
@@ -24,6 +25,7 @@ fn add_routes(edit router: http.Router<Text>) {
   pieces.add_routes(edit router)
   checks.add_routes(edit router)
   reports.add_routes(edit router)
+  corrections.add_routes(edit router)
   router.health("/healthz", () => true)
 }
 
