@@ -8,3 +8,6 @@ limits src/main.stet
   // One file says which rows a statement can reach. Plain SQL can reach any (stet doc POSTGRES).
   only src/access may use server/tables
   nobody may use db.unchecked
+
+  // A buyer is signed in too, so any other route has to ask for a role.
+  only src/orders may use http.SignedIn.admit

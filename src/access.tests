@@ -1,0 +1,85 @@
+import keys
+import server/access_test { Customer }
+import server/scenarios { anonymous }
+import server/test_db
+import ./line { Station }
+import ./scenes {
+  add_defect_type, add_order, add_person, add_piece, admin, fault, inspect, pass_at, server_keys,
+  set_checklist, with_new_key, with_server,
+}
+
+with scenarios
+with Keys, keys.KeyChecks = server_keys()
+
+test "each route turns away the roles below its own" {
+  routes: List<(Text, Text, Role)> = [
+    ("GET", "/orders", :buyer),
+    ("GET", "/orders/9/final-inspections", :buyer),
+    ("GET", "/defect-types", :inspector),
+    ("GET", "/checklists/drying", :inspector),
+    ("GET", "/pieces", :inspector),
+    ("POST", "/pieces", :inspector),
+    ("GET", "/pieces/P9", :inspector),
+    ("POST", "/pieces/P9/checks", :inspector),
+    ("GET", "/accounts", :supervisor),
+    ("POST", "/defect-types", :supervisor),
+    ("PUT", "/checklists/drying", :supervisor),
+    ("POST", "/orders", :supervisor),
+    ("PATCH", "/pieces/P9", :supervisor),
+    ("PATCH", "/defects/9", :supervisor),
+    ("GET", "/defects/9/corrections", :supervisor),
+    ("GET", "/reports/yield", :supervisor),
+    ("GET", "/reports/escapes", :supervisor),
+    ("GET", "/reports/causes", :supervisor),
+    ("POST", "/accounts", :admin),
+    ("POST", "/accounts/9/token", :admin),
+    ("DELETE", "/accounts/9/token", :admin),
+  ]
+  with_server(() => {
+    clients = Role.all.map(role => add_person(role.name, role).client)
+    for (method, path, least) in routes {
+      expect anonymous().call(method, path, "").status() == 401
+      for rank, client in clients {
+        status = with_new_key(client).call(method, path, "").status()
+        expect (status == 403) == (rank < Int(least)) and status != 401 and status < 500
+      }
+    }
+  })
+}
+
+fn set_up_buyer(name: Str) -> Customer {
+  (buyer, code) = (add_person(name, :buyer), name.upper_ascii())
+  order_id = add_order(buyer, "{name} 1").int_at("id")
+  _ = add_order(buyer, "{name} 2")
+  _ = add_defect_type("EARLY-{code}")
+  _ = add_defect_type("FINAL-{code}")
+  _ = set_checklist(:drying, ["EARLY-{code}"])
+  _ = add_piece(code, lot: "TIMBER-{code}", order_id: order_id)
+  _ = inspect(code, :drying, [fault("EARLY-{code}", :drying, 123_456_789)])
+  pass_at(code, Station.all[..3])
+  _ = inspect(code, :finishing, [fault("FINAL-{code}", :assembly, 987_654_321)])
+  pass_at(code, [:finishing])
+  for path in ["/orders", "/orders/{order_id}/final-inspections"] {
+    _ = buyer.client.get("{path}?after={buyer.client.get("{path}?limit=1").text_at("next")}")
+  }
+
+  Customer {
+    people: [buyer.client],
+    staff: [admin()],
+    staff_only: [
+      "/accounts/*", "/defect-types", "/checklists/*", "POST /orders", "/pieces/*", "/defects/*",
+      "/reports/*",
+    ],
+    never_sees: [
+      ([buyer.client], "select lot from piece"),
+      ([buyer.client], "select repair_cost from defect"),
+      ([buyer.client], "select code from defect_type where code like 'EARLY-%'"),
+    ],
+  }
+}
+
+// This finds each route by itself, including any that's added later.
+test "no route shows a buyer another's orders, or the factory's own records" {
+  set_time_limit(5m)
+  access_test.run(with_server, set_up_buyer, read_rows: test_db.rows)
+}
