@@ -1,0 +1,139 @@
+#!/usr/bin/env python3
+"""Runs the built server through a busy shift, its largest request and a long history.
+
+PIECES sets the length of that history.
+"""
+import http.client
+import json
+import os
+import subprocess
+import time
+import uuid
+from concurrent.futures import ThreadPoolExecutor
+
+STATIONS = ["drying", "machining", "assembly", "finishing"]
+TOKEN = uuid.uuid4().hex
+PIECES = int(os.environ.get("PIECES", 50_000))
+
+
+def call(method, path, body=None, status=200):
+    connection = http.client.HTTPConnection("127.0.0.1", int(os.environ["PORT"]), timeout=60)
+    headers = {
+        "authorization": f"Bearer {TOKEN}",
+        "content-type": "application/json",
+        "idempotency-key": uuid.uuid4().hex,
+    }
+    connection.request(method, path, None if body is None else json.dumps(body), headers)
+    reply = connection.getresponse()
+    text = reply.read()
+    connection.close()
+    assert reply.status == status, (method, path, reply.status, text)
+    return json.loads(text)
+
+
+def timed(path):
+    began = time.monotonic()
+    reply = call("GET", path)
+    print(f"{time.monotonic() - began:.2f} s: {path}")
+    return reply
+
+
+def add_piece(serial, lot):
+    call("POST", "/pieces", {"serial": serial, "model": "CHAIR", "lot": lot}, 201)
+
+
+def check(serial, station, defects, status=201):
+    body = {"station": station, "defects": defects}
+    return call("POST", f"/pieces/{serial}/checks", body, status)
+
+
+def crack(cost):
+    return {"defect_type": "CRACK", "origin": "drying", "repair_cost": cost}
+
+
+def wait_for_server():
+    for _ in range(600):
+        try:
+            return call("GET", "/defect-types")
+        except ConnectionError:
+            time.sleep(0.1)
+    raise SystemExit("the server didn't start")
+
+
+def busy_shift():
+    """Sixteen inspectors work at once, and every fourth piece is repaired at assembly."""
+    def make(number):
+        add_piece(f"S{number}", "SHIFT")
+        for station in STATIONS:
+            if station == "assembly" and number % 4 == 0:
+                check(f"S{number}", station, [crack(1000), crack(500)])
+            check(f"S{number}", station, [])
+
+    began = time.monotonic()
+    with ThreadPoolExecutor(16) as inspectors:
+        list(inspectors.map(make, range(200)))
+    print(f"{time.monotonic() - began:.2f} s: a shift of 200 pieces")
+
+    report = call("GET", "/reports/yield?lot=SHIFT")
+    assert (report["first_pass"], report["failed"], report["percent"]) == (150, 50, 75), report
+    drying = call("GET", "/reports/escapes?lot=SHIFT")["stations"][0]
+    assert drying["caused"] == {"defects": 100, "cost": 75_000} and drying["missed"] == 100, drying
+
+
+def largest_check():
+    """About as many of the costliest defect as a request's 64 KiB can hold."""
+    add_piece("BIG", "BIG")
+    check("BIG", "drying", [crack(10**9)] * 1000, 413)
+    check("BIG", "drying", [crack(10**9)] * 880)
+    assert len(timed("/pieces/BIG")["checks"][0]["defects"]) == 880
+    assert call("GET", "/reports/causes?lot=BIG")["items"][0]["cost"] == 880 * 10**9
+    assert call("GET", "/reports/yield?lot=BIG")["failed"] == 1
+
+
+def long_history():
+    """Finished pieces of one order, of which every fifth was repaired at finishing."""
+    buyer = call("POST", "/accounts", {"name": "Buyer", "role": "buyer"}, 201)["id"]
+    order = call("POST", "/orders", {"buyer_id": buyer, "reference": "PO-1"}, 201)["id"]
+
+    subprocess.run(["psql", "-q", "-v", "ON_ERROR_STOP=1", os.environ["DATABASE_URL"]], input=f"""
+        begin;
+        insert into piece (serial, model, lot, order_id)
+        select 'H' || n, 'M' || n % 37, 'L' || n / 200, {order} from generate_series(1, {PIECES}) n;
+        insert into piece_check (piece_id, station, attempt, verdict, checklist_id, inspector_id)
+        select piece.id, station, attempt,
+          case when attempt < tries then 'rework' else 'passed' end, checklist.id, 1
+        from piece, (select station, max(id) as id from checklist group by station) checklist,
+          lateral (select 1 + (station = 'finishing' and piece.id % 5 = 0)::int as tries) t,
+          generate_series(1, tries) attempt
+        where order_id = {order} order by piece.id;
+        insert into defect (check_id, defect_type, origin, repair_cost, covered_by)
+        select piece_check.id, 'CRACK', 'drying', 1000, array['drying']
+        from piece_check where verdict = 'rework' and station = 'finishing';
+        analyze piece, piece_check, defect;
+        commit
+        """, text=True, check=True)
+
+    repaired = PIECES // 5
+    report = timed(f"/reports/yield?order_id={order}")
+    assert (report["first_pass"], report["failed"]) == (PIECES - repaired, repaired), report
+    escapes = timed(f"/reports/escapes?order_id={order}")
+    assert escapes["by_distance"][3] == {"defects": repaired, "cost": repaired * 1000}, escapes
+    assert timed(f"/reports/causes?order_id={order}")["items"][0]["pieces"] == repaired
+    assert len(timed("/reports/causes?by=model&by=lot")["items"]) == 500
+    assert len(timed(f"/orders/{order}/final-inspections")["items"]) == 500
+    assert len(timed("/pieces")["items"]) == 500
+
+
+with open("server.log", "w") as log:
+    settings = {**os.environ, "ADMIN_TOKEN": TOKEN}
+    server = subprocess.Popen([os.environ["PROGRAM"]], env=settings, stdout=log, stderr=log)
+    try:
+        wait_for_server()
+        call("POST", "/defect-types", {"code": "CRACK", "name": "Nứt đầu gỗ"}, 201)
+        call("PUT", "/checklists/drying", {"defect_types": ["CRACK"]})
+        busy_shift()
+        largest_check()
+        long_history()
+    finally:
+        server.terminate()
+        server.wait()
