@@ -54,7 +54,7 @@ fn record_check(
   serial: Code,
   new: NewCheck,
 ) -> Created<CheckView> {
-  piece = pieces.find(inspector, edit tx, serial)
+  piece = pieces.lock(inspector, edit tx, serial)
   verdict = line.verdict_for(new.defects.size, new.scrapped)
     else fail error.bad_request("A scrapped piece needs a defect.", code: "no_defect")
   for defect in new.defects { require_origin(defect.origin, new.station) }

@@ -98,6 +98,20 @@ test "when inspectors pass or scrap a piece at once, only one of them is recorde
   })
 }
 
+test "when two inspectors find defects at once, both checks are kept" {
+  with_piece(() => {
+    attempts = simulate(only: [], () => {
+      tasks.map_index(
+        2,
+        _ => inspect("P1", :drying, [fault("CRACK", :drying, 5)]).int_at("attempt"),
+      )
+    })
+
+    expect attempts.sorted() == [1, 2]
+    expect admin().get("/reports/yield").int_at("failed") == 1
+  })
+}
+
 test "a retry doesn't charge a repair twice, whatever went wrong the first time" {
   set_time_limit(3m)
   with_piece(() => {

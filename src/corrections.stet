@@ -35,14 +35,15 @@ fn correct_defect(
   id: Int,
   patch: http.Patch<Charge>,
 ) -> Charge {
+  defects = access.defects(supervisor.as_inspector())
+  _ = error.found(tx.one<Int>("select id from {defects} where id = {id} for update"))
   Found { charge: was, caught_at } = find(supervisor, edit tx, id)
   new = patch.applied_to(was)
   checks.require_origin(new.origin, caught_at)
   if new == was { return new }
 
   tx.must_change("""
-    update {access.defects(supervisor.as_inspector())}
-    set origin = {new.origin}, repair_cost = {new.repair_cost} where id = {id}
+    update {defects} set origin = {new.origin}, repair_cost = {new.repair_cost} where id = {id}
     """)
   tx.execute("""
     insert into {access.corrections(supervisor)}

@@ -33,6 +33,13 @@ pub fn find(inspector: Inspector, edit tx: Tx, serial: Code) -> Piece {
   error.found(tx.one<Piece>("select * from {access.pieces(inspector)} where serial = {serial}"))
 }
 
+// Like `find`, but other changes to the piece and its checks wait until this one ends.
+pub fn lock(inspector: Inspector, edit tx: Tx, serial: Code) -> Piece {
+  error.found(
+    tx.one<Piece>("select * from {access.pieces(inspector)} where serial = {serial} for update")
+  )
+}
+
 // A piece that's made for stock has no order.
 data NewPiece is Json { serial: Code, model: Code, lot: Code, order_id: Int? }
 
@@ -63,7 +70,7 @@ fn correct_piece(
   patch: http.Patch<Labels>,
 ) -> Piece {
   inspector = supervisor.as_inspector()
-  piece = find(inspector, edit tx, serial)
+  piece = lock(inspector, edit tx, serial)
   new = patch.applied_to(Labels { model: piece.model, lot: piece.lot, order_id: piece.order_id })
   require_order(inspector, edit tx, new.order_id)
 
