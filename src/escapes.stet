@@ -46,7 +46,7 @@ fn station_row(groups: [Group], station: Station) -> StationRow {
   claim result.caused.defects
     == groups.sum(group => if group.trail.origin == station { group.defects } else { 0 })
 
-  // The cells of a row add up to it.
+  // The cells of a row add up to it, and each has the cost of what its column's station caught.
   spec cells = result.caught_at
   claim result.caused.cost
     == cells.drying.cost + cells.machining.cost + cells.assembly.cost + cells.finishing.cost
@@ -55,6 +55,11 @@ fn station_row(groups: [Group], station: Station) -> StationRow {
       + cells.machining.defects
       + cells.assembly.defects
       + cells.finishing.defects
+  claim cells.drying.cost == cost_between(groups, station, :drying)
+  claim cells.machining.cost == cost_between(groups, station, :machining)
+  claim cells.assembly.cost == cost_between(groups, station, :assembly)
+  claim cells.finishing.cost == cost_between(groups, station, :finishing)
+
   claim result.missed == defects_missed_by(groups, station)
 
   StationRow {
@@ -80,6 +85,12 @@ fn cell(groups: [Group], origin: Station, caught_at: Station) -> Total {
 
 spec fn cost_caused_by(groups: [Group], station: Station) -> Int {
   groups.sum(group => if group.trail.origin == station { group.cost } else { 0 })
+}
+
+spec fn cost_between(groups: [Group], origin: Station, caught_at: Station) -> Int {
+  groups.sum(group => {
+    if group.trail.origin == origin and group.trail.caught_at == caught_at { group.cost } else { 0 }
+  })
 }
 
 spec fn defects_missed_by(groups: [Group], station: Station) -> Int {
