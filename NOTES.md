@@ -5,6 +5,7 @@
 - **When does a piece enter the yield?** The spec doesn't say. Here it fails at its first defect, and passes only once finishing has passed it. A clean piece that's still on the line is left out and counted apart. So an unfinished repair can't flatter the yield, but a batch reads low until it's done.
 - **Is the station that caused a defect also blamed for missing it?** Here it is, if its checklist covered the defect and its own check passed the piece.
 - **What is a "final inspection"?** Here it's every check at finishing, failed ones included, with the names of the defects found. So a buyer can tell that a piece was repaired at finishing, but learns nothing of earlier checks, costs, causes, lots or inspectors.
+- **Is a repair that didn't hold a new defect?** Here every defect that a check lists is its own, with its own cost and blame, since a second crack looks just like the first. To add to the cost of one that's already recorded, a supervisor corrects it.
 - **Can a piece be scrapped?** The spec only speaks of repairs. Here it can, and it's a failed piece. The loss is entered as its defects' repair cost.
 
 ## Rules that must always hold
@@ -15,3 +16,19 @@
 4. A station is blamed for missing a defect only if the defect was already there, and was on its checklist when it passed the piece.
 5. A buyer sees the final inspections of their own orders, and nothing else.
 6. No piece skips a station, and a recorded check is never lost or undone.
+
+## Other rules
+
+- A piece is repaired where its defect was caught, and that station checks it again. It never goes back up the line.
+- The inspector names each defect's origin, which can't be after the station that caught it. A station may report a defect that isn't on its checklist.
+- A station has one checklist for all models, which starts empty. Blame goes by the one that it had when it passed the piece, so a later change alters no report.
+- A check can't be withdrawn, even if it was made by mistake. A supervisor can correct a defect's origin and cost, and the piece stays failed.
+- A station's own yield counts the pieces that it checked, and a failure there is one that it caught, wherever that began.
+- Percentages are rounded down to two places, and are null if no piece has passed or failed.
+- A cause is a type of defect together with its origin. Split by model or lot, causes still make one ranking, so filter to rank within one.
+- `from` and `to` pick pieces by the day that they were registered, in Vietnam's time, and include both ends. A report then covers all of those pieces' checks.
+- Costs are whole đồng, from 0 to a billion for each defect.
+- Serials, models, lots and defect types' codes have 1 to 64 of A-Z, 0-9, `-`, `_` and `.`, and begin with a letter or a digit. Names and references have 1 to 200 characters. A request's body has at most 64 KiB.
+- If a piece is moved to another order, its final inspections go with it.
+- An idempotency key is remembered for a day.
+- ADMIN_TOKEN signs in as account 1, and can only be revoked by changing that setting.

@@ -1,3 +1,90 @@
 # First-pass yield
 
-An HTTP service on Postgres for a furniture factory's inspections. SPEC.md says what it's for.
+An HTTP service for a furniture factory. Inspectors record each piece's checks at drying, machining, assembly and finishing. Supervisors see how many pieces passed without rework, where defects arose against where they were caught, and which causes cost most. Buyers see their own orders' final inspections. NOTES.md has the open questions and the finer rules.
+
+## Running it
+
+`stet build` writes the program to tmp/main. It needs Postgres 14 or later, and creates its own tables. It listens on 127.0.0.1:8080, unless you set HOST or PORT.
+
+    export DATABASE_URL=postgres://user:password@localhost/factory
+    export ADMIN_TOKEN=$(openssl rand -hex 16)
+    tmp/main &
+
+This follows a chair whose crack began in drying, and was only caught in machining:
+
+    api() {
+      path=$1; shift
+      curl -s "127.0.0.1:${PORT:-8080}$path" -H "Authorization: Bearer $ADMIN_TOKEN" \
+        -H "Idempotency-Key: $(openssl rand -hex 16)" "$@"; echo
+    }
+
+    api /accounts --json '{"name": "Nordic Garden", "role": "buyer"}'
+    api /orders --json '{"buyer_id": 2, "reference": "PO-1042"}'
+    api /defect-types --json '{"code": "CRACK", "name": "Nứt đầu gỗ"}'
+    api /checklists/drying -X PUT --json '{"defect_types": ["CRACK"]}'
+    api /pieces --json '{"serial": "C-1", "model": "HUE-CHAIR", "lot": "ACACIA-7", "order_id": 1}'
+
+    api /pieces/C-1/checks --json '{"station": "drying", "defects": []}'
+    api /pieces/C-1/checks --json '{"station": "machining",
+      "defects": [{"defect_type": "CRACK", "origin": "drying", "repair_cost": 85000}]}'
+    for station in machining assembly finishing; do
+      api /pieces/C-1/checks --json "{\"station\": \"$station\", \"defects\": []}"
+    done
+
+    api /reports/yield                     # one failed piece, though it shipped
+    api /reports/escapes                   # drying is charged 85,000 đồng, and missed one defect
+    api '/reports/causes?by=model&by=lot'
+    api /orders/1/final-inspections        # one pass at finishing
+
+## Routes
+
+The roles are buyer, inspector, supervisor and admin, and each may also do what those before it may.
+
+| Route | Role | Body or query |
+|-|-|-|
+| `GET /orders` | buyer | A buyer gets only their own |
+| `GET /orders/:id/final-inspections` | buyer | |
+| `POST /pieces` | inspector | `serial`, `model`, `lot`, and optionally `order_id` |
+| `GET /pieces` | inspector | Filters |
+| `GET /pieces/:serial` | inspector | |
+| `POST /pieces/:serial/checks` | inspector | `station`, `defects`, and optionally `scrapped`. It needs an `Idempotency-Key` header, which a retry has to repeat |
+| `GET /defect-types`, `GET /checklists/:station` | inspector | |
+| `GET /reports/yield`, `GET /reports/escapes` | supervisor | Filters |
+| `GET /reports/causes` | supervisor | Filters, and optionally `by=model`, `by=lot` or both |
+| `POST /defect-types` | supervisor | `code`, `name` |
+| `PUT /checklists/:station` | supervisor | `defect_types` |
+| `POST /orders` | supervisor | `buyer_id`, `reference` |
+| `PATCH /pieces/:serial` | supervisor | Any of `model`, `lot` and `order_id` |
+| `PATCH /defects/:id` | supervisor | `origin`, `repair_cost` or both |
+| `GET /defects/:id/corrections`, `GET /accounts` | supervisor | |
+| `POST /accounts` | admin | `name`, `role`. The reply has the account's bearer token |
+| `POST` or `DELETE /accounts/:id/token` | admin | Replaces or revokes that token |
+| `GET /healthz` | anyone | |
+
+The filters are `model`, `lot`, `order_id`, and the dates `from` and `to`. A list has up to 500 `items`, or `limit` of them, and passing its `next` as `after` gets the next page.
+
+The escapes report has a row for each station:
+
+| Field | What it holds |
+|-|-|
+| `caused` | The defects that began there, and the cost that it's charged |
+| `caught_at` | The same, split by the station that caught them |
+| `mean_distance` | How many stations those got past, on average. The report's `by_distance` counts all defects at 0, 1, 2 and 3 |
+| `missed` | Defects that got past this station, and were on its checklist |
+| `not_on_checklist` | The others that got past it, for which it isn't blamed |
+
+## What's proved, and what's tested
+
+These are proved of the functions that decide and add up, for any checks and defects that they're given:
+
+- A check passes only if it found no defect. A piece is a first-time pass exactly when all four stations passed it and none of its checks failed.
+- A piece with any number of failed checks is one failed piece, and every piece is counted once. The yield shows 100% only if no piece failed.
+- Each station is charged exactly the cost of the defects that began there, and the four charges add up to the total. Each is split by where its defects were caught.
+- A station is blamed for a defect exactly when it passed the piece with that type on its checklist, is at or after the origin, and is before the station that caught it.
+- A piece's next station never skips one, and it has one until it's finished or scrapped.
+
+The database checks on every write that a check isn't changed or deleted, that a defect isn't deleted, that a check passed exactly if it has no defects, and that no defect begins after it's caught.
+
+The rest is only tested. That includes the SQL that feeds those functions, which finds the checklists and groups and filters the rows, and the ranking of causes. Generated work compares the three reports with a plain model. Also only tested are who may call each route, what a buyer sees, the stations' own yields, the reports' distances, simultaneous checks, and that a retry isn't charged twice.
+
+test/factory.py runs the built server with 50,000 pieces. With a million, on four cores, the yield took about 7 s and the other reports under 2 s. A request has 30 s, so filter by date beyond a few million.
