@@ -83,9 +83,13 @@ pub fn outcome(checks: [Check]) -> Outcome {
   if Station.all.all(station => has_pass(checks, station)) { :first_pass } else { :pending }
 }
 
+pub spec fn was_rejected_at(checks: [Check], station: Station) -> Bool {
+  any check in checks { check.station == station and check.verdict != :passed }
+}
+
 // What one station made of the piece, whatever happened to it at the others.
 pub fn outcome_at(checks: [Check], station: Station) -> Outcome {
-  spec was_rejected = any check in checks { check.station == station and check.verdict != :passed }
+  spec was_rejected = was_rejected_at(checks, station)
   claim (result == :first_pass) == (was_passed_at(checks, station) and not was_rejected)
   claim (result == :failed) == was_rejected
 

@@ -1,6 +1,8 @@
 // First-pass yield: the share of pieces that passed without rework.
 import json { Json }
-import ./line { Check, Outcome, Station, had_defect, passed_everywhere }
+import ./line {
+  Check, Outcome, Station, had_defect, passed_everywhere, was_passed_at, was_rejected_at,
+}
 
 // So many pieces had the same checks. A year's pieces make few groups, since most go the same way.
 pub data Group { checks: List<Check>, pieces: Size }
@@ -49,6 +51,10 @@ pub fn of(groups: [Group]) -> Yield {
   claim result.first_pass + result.failed + result.pending == result.pieces
   claim result.percent == percent(result.first_pass, result.failed)
 
+  claim result.stations.size == 4
+  claim every at, row in result.stations { Int(row.station) == at and is_own_yield(row, groups) }
+  claim every row in result.stations { row.percent == percent(row.first_pass, row.failed) }
+
   var first_pass = 0, failed = 0, pending = 0
   for group in groups {
     match line.outcome(group.checks) {
@@ -69,6 +75,9 @@ pub fn of(groups: [Group]) -> Yield {
 }
 
 fn at_station(groups: [Group], station: Station) -> StationYield {
+  claim result.station == station and is_own_yield(result, groups)
+  claim result.percent == percent(result.first_pass, result.failed)
+
   first_pass = count_at(groups, station, :first_pass)
   failed = count_at(groups, station, :failed)
   StationYield { station, first_pass, failed, percent: percent(first_pass, failed) }
@@ -80,6 +89,50 @@ fn count_at(groups: [Group], station: Station, wanted: Outcome) -> Int {
   } else {
     0
   })
+}
+
+// A station fails a piece once, however often it sent it back, and whatever the others did.
+spec fn is_own_yield(row: StationYield, groups: [Group]) -> Bool {
+  row.failed == groups.sum(group => if was_rejected_at(group.checks, row.station) {
+    group.pieces
+  } else {
+    0
+  })
+    and row.first_pass == groups.sum(group => {
+      is_clean =
+        was_passed_at(group.checks, row.station) and not was_rejected_at(group.checks, row.station)
+      if is_clean { group.pieces } else { 0 }
+    })
+}
+
+// No station looks worse than the whole line, since a first-time pass counts for all four.
+pub proof fn no_station_is_below_the_line(groups: [Group], row: StationYield) {
+  spec report = of(groups)
+
+  require report.stations.has(row)
+
+  claim row.failed <= report.failed and row.first_pass >= report.first_pass
+
+  prove is_own_yield(row, groups)
+  sum_le(
+    groups,
+    group => if was_rejected_at(group.checks, row.station) { group.pieces } else { 0 },
+    group => if had_defect(group.checks) { group.pieces } else { 0 },
+  )
+  sum_le(
+    groups,
+    group => if passed_everywhere(group.checks) and not had_defect(group.checks) {
+      group.pieces
+    } else {
+      0
+    },
+    group => if was_passed_at(group.checks, row.station)
+        and not was_rejected_at(group.checks, row.station) {
+      group.pieces
+    } else {
+      0
+    },
+  )
 }
 
 expect percent(0, 0) is none
