@@ -1,7 +1,5 @@
 import keys
-import sql
 import tasks
-import server/db
 import server/scenarios
 import server/test_db
 import ./scenes {
@@ -120,39 +118,5 @@ test "a retry doesn't charge a repair twice, whatever went wrong the first time"
     _ = simulate(() => client.post("/pieces/P1/checks", body))
     expect client.post("/pieces/P1/checks", body).status() == 201
     expect test_db.rows("select count(*), sum(repair_cost) from defect") == [["1", "5"]]
-  })
-}
-
-fn breaks(rule: Str, statement: sql.Statement) -> Bool {
-  with db.Pool = db.new_pool(), db.Db = test_db.of_scene() {
-    _ = db.execute(statement) catch e { return e.operator_message().contains(rule) }
-  }
-
-  false
-}
-
-test "the database itself refuses to undo a check, or to let one disagree with its defects" {
-  with_piece(() => {
-    pass_at("P1", [:drying])
-    _ = inspect("P1", :machining, [fault("CRACK", :drying, 5)])
-    expect breaks("check_is_final", "update piece_check set inspector_id = 1")
-    expect breaks("check_is_kept", "delete from piece_check where verdict = 'passed'")
-    expect breaks("defect_is_kept", "delete from defect")
-    expect breaks("defect_begins_before_it_is_caught", "update defect set origin = 'assembly'")
-    expect breaks("checklist_is_final", "update checklist set defect_types = array['CRACK']")
-    expect breaks(
-      "passed_means_no_defect",
-      """
-        insert into defect (check_id, defect_type, origin, repair_cost, covered_by)
-        select id, 'CRACK', 'drying', 5, array[]::text[] from piece_check where verdict = 'passed'
-        """,
-    )
-    expect breaks(
-      "leaves_station_once",
-      """
-        insert into piece_check (piece_id, station, attempt, verdict, checklist_id, inspector_id)
-        select piece_id, station, 2, verdict, checklist_id, 1 from piece_check where verdict = 'passed'
-        """,
-    )
   })
 }

@@ -149,5 +149,32 @@ pub Migrations is db.Schema {
         create index correction_by_defect on correction (defect_id, id)
         """,
     ),
+
+    // Each check needs the one that led to it, and no check is changed or deleted, so these two
+    // keep a piece's whole history in order. A pass or a scrapping is a station's last attempt,
+    // and so a scrapped piece never has the pass that the next station needs.
+    db_rules.on_insert(
+      "check_skips_no_station",
+      "piece_check",
+      """
+        new.station = 'drying' or exists (
+          select 1 from piece_check prior
+          where prior.piece_id = new.piece_id and prior.verdict = 'passed'
+            and prior.station = case new.station
+              when 'machining' then 'drying'
+              when 'assembly' then 'machining'
+              when 'finishing' then 'assembly' end)
+        """,
+    ),
+    db_rules.on_insert(
+      "recheck_follows_rework",
+      "piece_check",
+      """
+        new.attempt = 1 or exists (
+          select 1 from piece_check prior
+          where prior.piece_id = new.piece_id and prior.station = new.station
+            and prior.attempt = new.attempt - 1 and prior.verdict = 'rework')
+        """,
+    ),
   ]
 }

@@ -1,0 +1,110 @@
+// These write to the database directly, as a faulty route or another program might.
+import keys
+import sql
+import server/scenarios
+import server/test_db
+import ./line { Check, Station, Verdict }
+import ./scenes { add_defect_type, add_piece, fault, inspect, pass_at, server_keys, with_server }
+
+with scenarios
+with Keys, keys.KeyChecks = server_keys()
+
+fn with_piece(scene: fn()) {
+  with_server(() => {
+    _ = add_defect_type("CRACK")
+    _ = add_piece("P1")
+    scene()
+  })
+}
+
+// Returns why the database refused the statement, or none if it was saved.
+fn refusal_of(statement: sql.Statement) -> Text? {
+  with db.Pool = db.new_pool(), db.Db = test_db.of_scene() {
+    _ = db.execute(statement) catch e { return "{e.operator_message()}" }
+  }
+
+  none
+}
+
+fn breaks(rule: Str, statement: sql.Statement) -> Bool {
+  refusal_of(statement) is some(why) and why.contains(rule)
+}
+
+test "the database itself refuses to undo a check, or to let one disagree with its defects" {
+  with_piece(() => {
+    pass_at("P1", [:drying])
+    _ = inspect("P1", :machining, [fault("CRACK", :drying, 5)])
+    expect breaks("check_is_final", "update piece_check set inspector_id = 1")
+    expect breaks("check_is_kept", "delete from piece_check where verdict = 'passed'")
+    expect breaks("defect_is_kept", "delete from defect")
+    expect breaks("defect_begins_before_it_is_caught", "update defect set origin = 'assembly'")
+    expect breaks("checklist_is_final", "update checklist set defect_types = array['CRACK']")
+    expect breaks(
+      "passed_means_no_defect",
+      """
+        insert into defect (check_id, defect_type, origin, repair_cost, covered_by)
+        select id, 'CRACK', 'drying', 5, array[]::text[] from piece_check where verdict = 'passed'
+        """,
+    )
+    expect breaks(
+      "leaves_station_once",
+      """
+        insert into piece_check (piece_id, station, attempt, verdict, checklist_id, inspector_id)
+        select piece_id, station, 2, verdict, checklist_id, 1 from piece_check where verdict = 'passed'
+        """,
+    )
+  })
+}
+
+// A check that doesn't pass gets a defect, so only its place in the history can be wrong.
+fn saves_check(station: Station, attempt: Int, verdict: Verdict) -> Bool {
+  refusal_of("""
+    with added as (
+      insert into piece_check (piece_id, station, attempt, verdict, checklist_id, inspector_id)
+      select piece.id, station, {attempt}, {verdict}, checklist.id, 1 from piece, checklist
+      where serial = 'P1' and station = {station} returning id, verdict)
+    insert into defect (check_id, defect_type, origin, repair_cost, covered_by)
+    select id, 'CRACK', 'drying', 5, array[]::text[] from added where verdict <> 'passed'
+    """)
+    is none
+}
+
+test "the database takes the check that's due, and no other station's or attempt" {
+  set_time_limit(3m)
+  verdicts: List<Verdict> = each(
+    [:passed, :passed, :passed, :passed],
+    [:rework, :rework, :passed, :rework, :passed, :rework, :passed, :rework, :passed],
+    [:scrapped],
+    [:passed, :rework, :scrapped],
+    [:passed, :passed, :scrapped],
+    [:passed, :passed, :passed, :scrapped],
+  )
+  with_piece(() => {
+    // Another piece's checks mustn't let this one through.
+    _ = add_piece("P2")
+    for station in Station.all {
+      _ = inspect("P2", station, [fault("CRACK", :drying, 5)])
+      pass_at("P2", [station])
+    }
+
+    var saved = List<Check>()
+    for verdict in verdicts {
+      station = line.next_station(saved) else panic("each history ends with its last check")
+      attempt = saved.count(check => check.station == station) + 1
+      expect_all_refused(except: (station, attempt))
+      expect saves_check(station, attempt, verdict)
+      saved.push(Check { station, verdict })
+    }
+
+    expect_all_refused(except: none)
+  })
+}
+
+fn expect_all_refused(except: (Station, Int)?) {
+  for station in Station.all {
+    for attempt in 1..=4 {
+      if except == some((station, attempt)) { continue }
+      for verdict in Verdict.all { expect not saves_check(station, attempt, verdict) }
+    }
+  }
+}
