@@ -176,5 +176,44 @@ pub Migrations is db.Schema {
             and prior.attempt = new.attempt - 1 and prior.verdict = 'rework')
         """,
     ),
+
+    // Blame is read from `covered_by`, which is a copy of what the earlier checks' checklists say.
+    db_rules.on_insert(
+      "blame_follows_checklists",
+      "defect",
+      """
+        array(select listed from unnest(new.covered_by) listed order by 1) = array(
+          select prior.station from piece_check caught
+          join piece_check prior on prior.piece_id = caught.piece_id
+          join checklist on checklist.id = prior.checklist_id
+          where caught.id = new.check_id and prior.verdict = 'passed'
+            and array_position(array['drying', 'machining', 'assembly', 'finishing'], prior.station)
+              < array_position(array['drying', 'machining', 'assembly', 'finishing'], caught.station)
+            and new.defect_type = any(checklist.defect_types)
+          order by 1)
+        """,
+    ),
+    db_rules.on_update(
+      "defect_stays_as_found",
+      "defect",
+      """
+        new.check_id = old.check_id and new.defect_type = old.defect_type
+          and new.covered_by = old.covered_by
+        """,
+    ),
+
+    // A charge only changes as its latest correction says.
+    db_rules.on_update(
+      "charge_follows_correction",
+      "defect",
+      """
+        (new.origin = old.origin and new.repair_cost = old.repair_cost)
+          or (old.origin, new.origin, old.repair_cost, new.repair_cost) = (
+            select old_origin, new_origin, old_cost, new_cost from correction
+            where defect_id = new.id order by id desc limit 1)
+        """,
+    ),
+    db_rules.on_update("correction_is_final", "correction", "false"),
+    db_rules.on_delete("correction_is_kept", "correction", "false"),
   ]
 }

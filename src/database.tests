@@ -4,7 +4,10 @@ import sql
 import server/scenarios
 import server/test_db
 import ./line { Check, Station, Verdict }
-import ./scenes { add_defect_type, add_piece, fault, inspect, pass_at, server_keys, with_server }
+import ./scenes {
+  add_defect_type, add_piece, admin, fault, inspect, pass_at, server_keys, set_checklist,
+  with_server,
+}
 
 with scenarios
 with Keys, keys.KeyChecks = server_keys()
@@ -107,4 +110,65 @@ fn expect_all_refused(except: (Station, Int)?) {
       for verdict in Verdict.all { expect not saves_check(station, attempt, verdict) }
     }
   }
+}
+
+test "the database takes a defect only with the stations whose checklists covered it" {
+  with_piece(() => {
+    _ = add_defect_type("WARP")
+    _ = set_checklist(:drying, ["CRACK"])
+    _ = set_checklist(:machining, ["CRACK"])
+    pass_at("P1", [:drying])
+    _ = inspect("P1", :machining, [fault("WARP", :drying, 5)])
+    _ = set_checklist(:machining, ["WARP"])
+    _ = set_checklist(:assembly, ["CRACK"])
+    pass_at("P1", [:machining])
+    _ = inspect("P1", :assembly, [fault("WARP", :drying, 5)])
+    pass_at("P1", [:assembly])
+
+    // Machining had dropped cracks when it passed the piece, and assembly caught this one.
+    lists: List<List<Station>> = [
+      [],
+      [:machining],
+      [:drying, :machining],
+      [:drying, :assembly],
+      [:drying],
+    ]
+    for covered_by in lists {
+      is_refused = breaks(
+        "blame_follows_checklists",
+        """
+          insert into defect (check_id, defect_type, origin, repair_cost, covered_by)
+          select id, 'CRACK', 'drying', 5, {covered_by}::text[] from piece_check
+          where station = 'assembly' and verdict = 'rework'
+          """,
+      )
+      expect is_refused == (covered_by != [:drying])
+    }
+
+    expect test_db.rows("select count(*) from defect") == [["3"]]
+    expect breaks("defect_stays_as_found", "update defect set covered_by = array['drying']")
+    expect breaks("defect_stays_as_found", "update defect set defect_type = 'CRACK'")
+    expect breaks(
+      "defect_stays_as_found",
+      "update defect set check_id = (select min(check_id) from defect) where defect_type = 'CRACK'",
+    )
+  })
+}
+
+test "the database lets no charge change without a correction, and keeps each correction" {
+  with_piece(() => {
+    pass_at("P1", [:drying])
+    _ = inspect("P1", :machining, [fault("CRACK", :drying, 5)])
+    expect breaks("charge_follows_correction", "update defect set repair_cost = 0")
+    expect breaks("charge_follows_correction", "update defect set origin = 'machining'")
+
+    // An earlier correction can't be used again.
+    for body in [`{"repair_cost":0}`, `{"repair_cost":5}`] {
+      expect admin().patch("/defects/1", body).status() == 200
+    }
+
+    expect breaks("charge_follows_correction", "update defect set repair_cost = 0")
+    expect breaks("correction_is_final", "update correction set new_cost = 1")
+    expect breaks("correction_is_kept", "delete from correction")
+  })
 }
