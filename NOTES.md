@@ -29,6 +29,7 @@
 - `from` and `to` pick pieces by the day that they were registered, in Vietnam's time, and include both ends. A report then covers all of those pieces' checks.
 - Costs are whole đồng, from 0 to a billion for each defect.
 - Serials, models, lots and defect types' codes have 1 to 64 of A-Z, 0-9, `-`, `_` and `.`, and begin with a letter or a digit. Names and references have 1 to 200 characters. A request's body has at most 64 KiB.
+- An order's id is a random number of up to 15 digits, so that it doesn't count other buyers' orders. Orders are listed oldest first, by `added_at`. Those from before that field keep their small ids, and have the time of the upgrade.
 - If a piece is moved to another order, its final inspections go with it.
 - An idempotency key is remembered for a day.
 - ADMIN_TOKEN signs in as account 1, and can only be revoked by changing that setting.

@@ -19,10 +19,10 @@ This follows a chair whose crack began in drying, and was only caught in machini
     }
 
     api /accounts --json '{"name": "Nordic Garden", "role": "buyer"}'
-    api /orders --json '{"buyer_id": 2, "reference": "PO-1042"}'
+    order=$(api /orders --json '{"buyer_id": 2, "reference": "PO-1042"}' | cut -d, -f1 | tr -dc 0-9)
     api /defect-types --json '{"code": "CRACK", "name": "Nứt đầu gỗ"}'
     api /checklists/drying -X PUT --json '{"defect_types": ["CRACK"]}'
-    api /pieces --json '{"serial": "C-1", "model": "HUE-CHAIR", "lot": "ACACIA-7", "order_id": 1}'
+    api /pieces --json '{"serial": "C-1", "model": "HUE-CHAIR", "lot": "ACACIA-7", "order_id": '$order'}'
 
     api /pieces/C-1/checks --json '{"station": "drying", "defects": []}'
     api /pieces/C-1/checks --json '{"station": "machining",
@@ -34,7 +34,7 @@ This follows a chair whose crack began in drying, and was only caught in machini
     api /reports/yield                     # one failed piece, though it shipped
     api /reports/escapes                   # drying is charged 85,000 đồng, and missed one defect
     api '/reports/causes?by=model&by=lot'
-    api /orders/1/final-inspections        # one pass at finishing
+    api /orders/$order/final-inspections   # one pass at finishing
 
 ## Routes
 

@@ -215,5 +215,11 @@ pub Migrations is db.Schema {
     ),
     db_rules.on_update("correction_is_final", "correction", "false"),
     db_rules.on_delete("correction_is_kept", "correction", "false"),
+
+    // New orders have random ids, so a list goes by this. Earlier ones tie, and go by their ids.
+    db.step(
+      "add_order_time",
+      "alter table buyer_order add column added_at timestamptz not null default now()",
+    ),
   ]
 }

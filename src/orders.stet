@@ -1,4 +1,5 @@
 // Buyers' orders. These are the only routes that a buyer may call.
+import clock
 import error
 import json { Json }
 import sql { Row }
@@ -18,7 +19,10 @@ pub fn add_routes(edit router: http.Router<Text>) {
 
 // The reference is the buyer's own, such as the number of their purchase order.
 data NewOrder is Json { buyer_id: Int, reference: Name }
-data Order is Json, Row { id: Id<Orders>, buyer_id: Int, reference: Text }
+data Order is Json, Row { id: Id<Orders>, buyer_id: Int, reference: Text, added_at: Moment }
+
+// A client in JavaScript may round a number of over 15 digits.
+const max_order_id = 999_999_999_999_999
 
 fn add_order(supervisor: Supervisor, edit tx: Tx, new: NewOrder) -> Created<Order> {
   role = tx.one<Role>("select role from {access.accounts(supervisor)} where id = {new.buyer_id}")
@@ -26,16 +30,19 @@ fn add_order(supervisor: Supervisor, edit tx: Tx, new: NewOrder) -> Created<Orde
     fail error.bad_request("That isn't a buyer's account.", code: "unknown_buyer")
   }
 
+  // With a counter, the gaps between a buyer's ids would show how many orders the others have.
+  id = 1 + clock.random_id(max_order_id)
   added = tx.execute_one<Order>("""
-    insert into {access.editable_orders(supervisor)} (buyer_id, reference)
-    values ({new.buyer_id}, {new.reference}) on conflict (buyer_id, reference) do nothing returning *
+    insert into {access.editable_orders(supervisor)} (id, buyer_id, reference)
+    values ({id}, {new.buyer_id}, {new.reference})
+    on conflict (buyer_id, reference) do nothing returning *
     """)
     else fail error.conflict("The buyer has an order with that reference.", code: "reference_taken")
   Created(added)
 }
 
 fn list_orders(caller: SignedIn<Text>, paging: owned.Wanted<500>) -> Page<Order> {
-  db.page<Order>(access.visible_orders(caller), "id", paging.page())
+  db.page<Order>(access.visible_orders(caller), "added_at, id", paging.page())
 }
 
 // Another buyer's order gets 404, as if it didn't exist.

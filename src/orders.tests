@@ -1,8 +1,13 @@
 import json
 import keys
+import server/db { Schema }
 import server/scenarios
+import server/test_db
+import ./database
+import ./main
 import ./scenes {
-  add_defect_type, add_person, add_piece, admin, fault, inspect, pass_at, server_keys, with_server,
+  Person, add_defect_type, add_person, add_piece, admin, fault, inspect, pass_at, server_keys,
+  with_server,
 }
 
 with scenarios
@@ -20,6 +25,28 @@ test "an order is for a buyer, who sees only their own" {
     listed = bo.client.get("/orders")
     expect listed.int_at("items.size") == 1 and listed.int_at("items.0.buyer_id") == bo.id
     expect mai.client.get("/orders").int_at("items.size") == 2
+  })
+}
+
+test "orders are listed oldest first, including those that a counter numbered" {
+  inserts: List<Sql> = [
+    "insert into account (name, role) values ('ann', 'buyer')",
+    "insert into buyer_order (buyer_id, reference) values (2, 'Z'), (2, 'Y')",
+  ]
+  before_order_times = database.Migrations.steps[..24]
+  test_db.run(main.main, before_order_times, inserts: inserts, () => {
+    ann = Person { id: 2, client: admin() }
+    for reference in ["X", "W", "V", "U"] { _ = scenes.add_order(ann, reference) }
+
+    var listed = "", after = ""
+    loop {
+      page = admin().get("/orders?limit=1&after={after}")
+      listed += page.text_at("items.0.reference")
+      after = json.parse(page.body).at("next").opt_text() else break
+    }
+
+    expect listed == "ZYXWVU"
+    expect admin().get("/orders/2/final-inspections").status() == 200
   })
 }
 
