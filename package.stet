@@ -11,3 +11,4 @@ limits src/main.stet
 
   // A buyer is signed in too, so any other route has to ask for a role.
   only src/orders may use http.SignedIn.admit
+  nobody may use verbs.HasRole.admit

@@ -19,6 +19,11 @@ import ./orders
 import ./checklists
 
 fn add_routes(edit router: http.Router<Text>) {
+  // Nobody gets more than the health check without signing in.
+  claim before http.Router.adds(_, route, _) {
+    route.entry is :credential | :staff or route.text == "GET /healthz"
+  }
+
   accounts.add_routes(edit router)
   checklists.add_routes(edit router)
   orders.add_routes(edit router)

@@ -12,6 +12,14 @@ import ./access { FinalInspection, Orders, Role, Supervisor }
 import ./names { Name }
 
 pub fn add_routes(edit router: http.Router<Text>) {
+  // package.stet lets no other module's routes take a buyer. One that's added here needs a scene in
+  // privacy.tests.
+  claim before http.Router.adds(_, route, _) {
+    route.text == "POST /orders"
+      or route.text == "GET /orders"
+      or route.text == "GET /orders/:id/final-inspections"
+  }
+
   router.change("POST /orders", add_order)
   router.read("GET /orders", list_orders)
   router.query("GET /orders/:id/final-inspections", list_final_inspections)
