@@ -1,7 +1,8 @@
 // Runs generated work through the server and through a plain model of SPEC.md, and compares the
 // reports. The model calls none of the server's code, and knows stations only by their position.
+import json
 import keys
-import server/scenarios
+import server/scenarios { Reply }
 import ./line { Station }
 import ./scenes {
   add_defect_type, add_piece, admin, fault, inspect, server_keys, set_checklist, with_server,
@@ -30,22 +31,23 @@ type Action =
 
 type Actions = List<Action> where it.size <= 12
 
+data ModelDefect { kind: Int, origin: Int, caught_at: Int, cost: Int }
+
 data ModelPiece {
+  model: Int,
+  lot: Int,
   at: Int = 0,
-  has_failed: Bool = false,
   is_scrapped: Bool = false,
+  defects: List<ModelDefect> = [],
   looked_for: Set<(Int, Int)> = Set(),  // Each station that passed it, with each type on its list.
 }
 
 data Model {
-  pieces: List<ModelPiece> = List.filled(3, ModelPiece {}),
+  pieces: List<ModelPiece> = [],
   checklists: Set<(Int, Int)> = Set.of([(0, 0), (1, 0), (1, 1), (2, 1), (3, 0)]),
-  costs: List<List<Int>> = List.filled(4, List.filled(4, 0)),  // by origin, and then where caught
-  missed: List<Int> = List.filled(4, 0),
-  causes: Map<(Text, Text, Text), Int> = Map(),  // by origin, type and lot
 }
 
-fn lot_of(number: Int) -> Text { "L{number % 2}" }
+// ## The work
 
 fn Model.send_checklist(self, place: Int) {
   kinds = [0, 1].filter(kind => @checklists.has((place, kind)))
@@ -63,13 +65,12 @@ fn Model.check(edit self, number: Int, flaws: [Flaw], scraps: Bool) {
   if status != 201 { return }
 
   for flaw in flaws {
-    piece.has_failed = true
-    @costs[flaw.origin][piece.at] += flaw.cost
-    cause = (Text(Station.all[flaw.origin].name), type_codes[flaw.kind], lot_of(number))
-    @causes.get_or_insert(cause, 0) += flaw.cost
-    for place in flaw.origin..piece.at {
-      if piece.looked_for.has((place, flaw.kind)) { @missed[place] += 1 }
-    }
+    piece.defects.push(ModelDefect {
+      kind: flaw.kind,
+      origin: flaw.origin,
+      caught_at: piece.at,
+      cost: flaw.cost,
+    })
   }
 
   piece.is_scrapped = scraps
@@ -99,35 +100,116 @@ fn Model.act(edit self, action: Action) {
   }
 }
 
-fn Model.compare_reports(self) {
-  yields = admin().get("/reports/yield")
-  expect yields.int_at("pieces") == @pieces.size
-  expect yields.int_at("failed") == @pieces.count(piece => piece.has_failed)
-  expect yields.int_at("first_pass")
-    == @pieces.count(piece => piece.at == 4 and not piece.has_failed)
+// ## The reports
 
-  escapes = admin().get("/reports/escapes")
-  for origin in 0..4 {
-    expect escapes.int_at("stations.{origin}.missed") == @missed[origin]
-    expect escapes.int_at("stations.{origin}.caused.cost") == @costs[origin].sum()
-    for place, station in Station.all {
-      expect escapes.int_at("stations.{origin}.caught_at.{station.name}.cost")
-        == @costs[origin][place]
+fn two_places(hundredths: Int) -> Text { "{hundredths / 100}.{(hundredths % 100).zero_pad(2)}" }
+
+fn compare_share(report: Reply, prefix: Str, first_pass: Int, failed: Int) {
+  expect report.int_at("{prefix}first_pass") == first_pass
+  expect report.int_at("{prefix}failed") == failed
+  expect report.json_at("{prefix}percent")
+    == if first_pass + failed == 0 {
+      "null"
+    } else {
+      two_places(10_000 * first_pass / (first_pass + failed))
+    }
+}
+
+fn compare_yield(pieces: [ModelPiece], report: Reply) {
+  clean = pieces.filter(piece => piece.defects.is_empty())
+  expect report.int_at("pieces") == pieces.size
+  expect report.int_at("pending") == clean.count(piece => piece.at < 4)
+  compare_share(report, "", clean.count(piece => piece.at == 4), pieces.size - clean.size)
+
+  for place in 0..4 {
+    kept = pieces.filter(piece => piece.defects.all(defect => defect.caught_at != place))
+    passed = kept.count(piece => piece.at > place)
+    compare_share(report, "stations.{place}.", passed, pieces.size - kept.size)
+  }
+}
+
+fn total_of(defects: [ModelDefect]) -> Text {
+  json.object()
+    .put("defects", defects.size)
+    .put("cost", defects.sum(defect => defect.cost))
+    .finish()
+}
+
+fn mean_distance_of(defects: [ModelDefect]) -> Text {
+  if defects.is_empty() { return "null" }
+  thousandths = 1000 * defects.sum(defect => defect.caught_at - defect.origin) / defects.size
+  two_places((thousandths + 5) / 10)
+}
+
+fn count_escapes(pieces: [ModelPiece], place: Int, was_looked_for: Bool) -> Int {
+  pieces.sum(piece => piece.defects.count(defect => {
+    defect.origin <= place < defect.caught_at
+      and piece.looked_for.has((place, defect.kind)) == was_looked_for
+  }))
+}
+
+fn compare_escapes(pieces: [ModelPiece], report: Reply) {
+  defects = pieces.flat_map(piece => piece.defects)
+  expect report.json_at("total") == total_of(defects)
+  expect report.json_at("mean_distance") == mean_distance_of(defects)
+  for distance in 0..4 {
+    expect report.json_at("by_distance.{distance}")
+      == total_of(defects.filter(defect => defect.origin + distance == defect.caught_at))
+  }
+
+  for place in 0..4 {
+    (row, caused) = ("stations.{place}", defects.filter(defect => defect.origin == place))
+    expect report.json_at("{row}.caused") == total_of(caused)
+    expect report.json_at("{row}.mean_distance") == mean_distance_of(caused)
+    expect report.int_at("{row}.missed") == count_escapes(pieces, place, true)
+    expect report.int_at("{row}.not_on_checklist") == count_escapes(pieces, place, false)
+    for caught_at, station in Station.all {
+      expect report.json_at("{row}.caught_at.{station.name}")
+        == total_of(caused.filter(defect => defect.caught_at == caught_at))
+    }
+  }
+}
+
+data Cause { origin: Station, defect_type: Text, model: Text?, lot: Text? }
+data Toll { cost: Int = 0, defects: Int = 0, pieces: Set<Int> = Set() }
+
+fn compare_causes(pieces: [ModelPiece], by_model: Bool, by_lot: Bool, report: Reply) {
+  var tolls = Map<Cause, Toll>()
+  for number, piece in pieces {
+    for defect in piece.defects {
+      cause = Cause {
+        origin: Station.all[defect.origin],
+        defect_type: type_codes[defect.kind],
+        model: if by_model { "M{piece.model}" } else { none },
+        lot: if by_lot { "L{piece.lot}" } else { none },
+      }
+
+      edit toll = tolls.get_or_insert(cause, Toll {})
+      toll.cost += defect.cost
+      toll.defects += 1
+      toll.pieces.add(number)
     }
   }
 
-  ranked = admin().get("/reports/causes?by=lot")
-  rows = List.filled_by(ranked.int_at("items.size"), i => {
-    cause = (
-      ranked.text_at("items.{i}.origin"),
-      ranked.text_at("items.{i}.defect_type"),
-      ranked.text_at("items.{i}.lot"),
-    )
-    (cause, ranked.int_at("items.{i}.cost"))
+  expected = tolls.map((cause, toll) => {
+    var row = json.object().put("origin", cause.origin).put("defect_type", cause.defect_type)
+    if cause.model is some(model) { row = row.put("model", model) }
+    if cause.lot is some(lot) { row = row.put("lot", lot) }
+    row.put("cost", toll.cost).put("defects", toll.defects).put("pieces", toll.pieces.size).finish()
   })
 
-  expect rows.size == @causes.size and Map.of_pairs(rows) == @causes
-  expect rows.map(row => -row.1).is_sorted()
+  count = report.int_at("items.size")
+  expect List.filled_by(count, i => report.json_at("items.{i}")).sorted() == expected.sorted()
+  expect List.filled_by(count, i => -report.int_at("items.{i}.cost")).is_sorted()
+}
+
+fn Model.compare_reports(self) {
+  compare_yield(@pieces, admin().get("/reports/yield"))
+  compare_escapes(@pieces, admin().get("/reports/escapes"))
+  for split in ["", "by=model", "by=lot", "by=model&by=lot"] {
+    report = admin().get("/reports/causes?{split}")
+    compare_causes(@pieces, split.contains("model"), split.contains("lot"), report)
+  }
 }
 
 // A piece starts some way down the line, so that a few actions reach defects that have traveled.
@@ -138,7 +220,9 @@ test "the reports agree with a plain model" (head_starts: [Place; 3], actions: A
     for code in type_codes { _ = add_defect_type(code) }
     for place in 0..4 { model.send_checklist(place) }
     for number, stations in head_starts {
-      _ = add_piece("P{number}", lot: lot_of(number))
+      piece = ModelPiece { model: number / 2, lot: number % 2 }
+      _ = add_piece("P{number}", "M{piece.model}", "L{piece.lot}")
+      model.pieces.push(piece)
       for _ in 0..stations { model.check(number, [], false) }
     }
 
