@@ -1,11 +1,13 @@
 // Runs generated work through the server and through a plain model of SPEC.md, and compares the
-// reports. The model calls none of the server's code, and knows stations only by their position.
+// reports and what each buyer sees. The model calls none of the server's code, and knows stations
+// only by their position.
 import json
 import keys
-import server/scenarios { Reply }
+import server/scenarios { Reply, move_clock }
 import ./line { Station }
 import ./scenes {
-  add_defect_type, add_piece, admin, fault, inspect, server_keys, set_checklist, with_server,
+  Person, add_defect_type, add_order, add_person, add_piece, admin, fault, inspect, server_keys,
+  set_checklist, with_server,
 }
 
 with scenarios
@@ -16,6 +18,11 @@ const type_codes: List<Text> = ["CRACK", "WARP"]
 type Place = Int where 0 <= it <= 3
 type PieceNumber = Int where 0 <= it <= 2
 type TypeNumber = Int where 0 <= it <= 1
+
+// One of two models, lots or orders. Each order has its own buyer.
+type Label = Int where 0 <= it <= 1
+type Day = Int where 0 <= it <= 3
+data Labels { model: Label, lot: Label, order: Label? }
 data Flaw { kind: TypeNumber, origin: Place, cost: u16 }
 data Flaws { first: Flaw, second: Flaw? }
 
@@ -28,21 +35,41 @@ type Action =
   | reject(PieceNumber, Flaws)
   | scrap(PieceNumber, Flaws)
   | toggle_checklist(Place, TypeNumber)
+  | try_to_pass(PieceNumber, Place)
+  // Picks one of the defects so far, and gives it an origin and a cost.
+  | correct(u8, Place?, u16?)
+  | move(PieceNumber, Labels)
 
-type Actions = List<Action> where it.size <= 12
+type Actions = List<Action> where it.size <= 20
 
-data ModelDefect { kind: Int, origin: Int, caught_at: Int, cost: Int }
+// A piece starts some way down the line, so that a few actions reach defects that have traveled.
+data Start { labels: Labels, is_a_day_later: Bool, stations: Place }
+
+data Filter {
+  model: Label? = none,
+  lot: Label? = none,
+  order: Label? = none,
+  from: Day? = none,
+  to: Day? = none,
+}
+
+data ModelDefect { id: Int, kind: Int, origin: Int, caught_at: Int, cost: Int }
+
+data FinalInspection { verdict: Text, checked_at: Text, kinds: List<Int> }
 
 data ModelPiece {
-  model: Int,
-  lot: Int,
+  labels: Labels,
+  day: Int,
   at: Int = 0,
   is_scrapped: Bool = false,
   defects: List<ModelDefect> = [],
   looked_for: Set<(Int, Int)> = Set(),  // Each station that passed it, with each type on its list.
+  final_inspections: List<FinalInspection> = [],
 }
 
 data Model {
+  buyers: List<Person> = [],
+  order_ids: List<Int> = [],
   pieces: List<ModelPiece> = [],
   checklists: Set<(Int, Int)> = Set.of([(0, 0), (1, 0), (1, 1), (2, 1), (3, 0)]),
 }
@@ -58,14 +85,24 @@ fn Model.send_checklist(self, place: Int) {
 fn Model.check(edit self, number: Int, flaws: [Flaw], scraps: Bool) {
   edit piece = @pieces[number]
   faults = flaws.map(flaw => fault(type_codes[flaw.kind], Station.all[flaw.origin], flaw.cost))
-  status = inspect("P{number}", Station.all[min(piece.at, 3)], faults, scraps).status()
+  reply = inspect("P{number}", Station.all[min(piece.at, 3)], faults, scraps)
+  status = reply.status()
   is_too_late = flaws.any(flaw => flaw.origin > piece.at)
   expect status
     == if is_too_late { 400 } else if piece.is_scrapped or piece.at == 4 { 409 } else { 201 }
   if status != 201 { return }
 
-  for flaw in flaws {
+  if piece.at == 3 {
+    piece.final_inspections.push(FinalInspection {
+      verdict: if flaws.is_empty() { "passed" } else if scraps { "scrapped" } else { "rework" },
+      checked_at: reply.text_at("checked_at"),
+      kinds: flaws.map(flaw => Int(flaw.kind)),
+    })
+  }
+
+  for i, flaw in flaws {
     piece.defects.push(ModelDefect {
+      id: reply.int_at("defects.{i}.id"),
       kind: flaw.kind,
       origin: flaw.origin,
       caught_at: piece.at,
@@ -83,6 +120,34 @@ fn Model.check(edit self, number: Int, flaws: [Flaw], scraps: Bool) {
   }
 }
 
+fn Model.correct(edit self, pick: Int, origin: Place?, cost: u16?) {
+  ids = @pieces.flat_map(piece => piece.defects.map(defect => defect.id))
+  if ids.is_empty() { return }
+
+  id = ids[pick % ids.size]
+  var body = json.object()
+  if origin is some(place) { body = body.put("origin", Station.all[place]) }
+  if cost is some(amount) { body = body.put("repair_cost", amount) }
+  status = admin().patch("/defects/{id}", body.finish()).status()
+
+  for edit piece in @pieces {
+    edit defect = piece.defects.first_where(each => each.id == id) else continue
+    expect status == if origin is some(place) and place > defect.caught_at { 400 } else { 200 }
+    if status != 200 { return }
+    if origin is some(place) { defect.origin = place }
+    if cost is some(amount) { defect.cost = amount }
+  }
+}
+
+fn Model.order_id(self, labels: Labels) -> Int? { labels.order.map(order => @order_ids[order]) }
+
+fn Model.move(edit self, number: Int, labels: Labels) {
+  order_id = @order_id(labels).map(id => "{id}") else "null"
+  body = "\{\"model\":\"M{labels.model}\",\"lot\":\"L{labels.lot}\",\"order_id\":{order_id}}"
+  expect admin().patch("/pieces/P{number}", body).status() == 200
+  @pieces[number].labels = labels
+}
+
 fn Model.act(edit self, action: Action) {
   match action {
     :pass_through(number, more) => for _ in 0..=more { @check(number, [], false) }
@@ -97,7 +162,41 @@ fn Model.act(edit self, action: Action) {
 
       @send_checklist(place)
     }
+    :try_to_pass(number, place) => if place == @pieces[number].at {
+      @check(number, [], false)
+    } else {
+      expect inspect("P{number}", Station.all[place]).status() == 409
+    }
+    :correct(pick, origin, cost) => @correct(pick, origin, cost)
+    :move(number, labels) => @move(number, labels)
   }
+}
+
+// The actions come a day after the last piece, since a date picks pieces and not their checks.
+fn work(starts: [Start], actions: [Action]) -> Model {
+  var model = Model {}, day = 0
+  for code in type_codes { _ = add_defect_type(code) }
+  for place in 0..4 { model.send_checklist(place) }
+  for name in ["ann", "bo"] {
+    buyer = add_person(name, :buyer)
+    model.order_ids.push(add_order(buyer, "PO-1").int_at("id"))
+    model.buyers.push(buyer)
+  }
+
+  for number, Start { labels, is_a_day_later, stations } in starts {
+    if is_a_day_later {
+      move_clock(24h)
+      day += 1
+    }
+
+    _ = add_piece("P{number}", "M{labels.model}", "L{labels.lot}", model.order_id(labels))
+    model.pieces.push(ModelPiece { labels, day })
+    for _ in 0..stations { model.check(number, [], false) }
+  }
+
+  move_clock(24h)
+  for action in actions { model.act(action) }
+  model
 }
 
 // ## The reports
@@ -180,8 +279,8 @@ fn compare_causes(pieces: [ModelPiece], by_model: Bool, by_lot: Bool, report: Re
       cause = Cause {
         origin: Station.all[defect.origin],
         defect_type: type_codes[defect.kind],
-        model: if by_model { "M{piece.model}" } else { none },
-        lot: if by_lot { "L{piece.lot}" } else { none },
+        model: if by_model { "M{piece.labels.model}" } else { none },
+        lot: if by_lot { "L{piece.labels.lot}" } else { none },
       }
 
       edit toll = tolls.get_or_insert(cause, Toll {})
@@ -203,30 +302,118 @@ fn compare_causes(pieces: [ModelPiece], by_model: Bool, by_lot: Bool, report: Re
   expect List.filled_by(count, i => -report.int_at("items.{i}.cost")).is_sorted()
 }
 
-fn Model.compare_reports(self) {
-  compare_yield(@pieces, admin().get("/reports/yield"))
-  compare_escapes(@pieces, admin().get("/reports/escapes"))
+fn Filter.picks(self, piece: ModelPiece) -> Bool {
+  (@model is none or @model == piece.labels.model)
+    and (@lot is none or @lot == piece.labels.lot)
+    and (@order is none or @order == piece.labels.order)
+    and (@from else 0) <= piece.day <= (@to else 3)
+}
+
+// The clock starts on 2027-03-01.
+fn Model.query(self, filter: Filter) -> Text {
+  var parts = List<Text>()
+  if filter.model is some(model) { parts.push("model=M{model}") }
+  if filter.lot is some(lot) { parts.push("lot=L{lot}") }
+  if filter.order is some(order) { parts.push("order_id={@order_ids[order]}") }
+  if filter.from is some(day) { parts.push("from=2027-03-0{day + 1}") }
+  if filter.to is some(day) { parts.push("to=2027-03-0{day + 1}") }
+  parts.join("&")
+}
+
+fn Model.compare_reports(self, filter: Filter) {
+  query = @query(filter)
+  if (filter.from else 0) > (filter.to else 3) {
+    for name in ["yield", "escapes", "causes"] {
+      expect admin().get("/reports/{name}?{query}").status() == 400
+    }
+
+    return
+  }
+
+  pieces = @pieces.filter(piece => filter.picks(piece))
+  compare_yield(pieces, admin().get("/reports/yield?{query}"))
+  compare_escapes(pieces, admin().get("/reports/escapes?{query}"))
   for split in ["", "by=model", "by=lot", "by=model&by=lot"] {
-    report = admin().get("/reports/causes?{split}")
-    compare_causes(@pieces, split.contains("model"), split.contains("lot"), report)
+    report = admin().get("/reports/causes?{query}&{split}")
+    compare_causes(pieces, split.contains("model"), split.contains("lot"), report)
   }
 }
 
-// A piece starts some way down the line, so that a few actions reach defects that have traveled.
-test "the reports agree with a plain model" (head_starts: [Place; 3], actions: Actions) {
-  set_time_limit(3m)
-  with_server(() => {
-    var model = Model {}
-    for code in type_codes { _ = add_defect_type(code) }
-    for place in 0..4 { model.send_checklist(place) }
-    for number, stations in head_starts {
-      piece = ModelPiece { model: number / 2, lot: number % 2 }
-      _ = add_piece("P{number}", "M{piece.model}", "L{piece.lot}")
-      model.pieces.push(piece)
-      for _ in 0..stations { model.check(number, [], false) }
-    }
+// ## What the buyers see
 
-    for action in actions { model.act(action) }
-    model.compare_reports()
-  })
+// The whole reply follows from the buyer's own pieces' checks at finishing.
+fn Model.compare_final_inspections(self, order: Label) {
+  var items = List<Text>()
+  for number, piece in @pieces {
+    if piece.labels.order != order { continue }
+    for earlier, inspection in piece.final_inspections {
+      items.push(
+        json.object()
+          .put("serial", "P{number}")
+          .put("model", "M{piece.labels.model}")
+          .put("attempt", earlier + 1)
+          .put("verdict", inspection.verdict)
+          .put("checked_at", inspection.checked_at)
+          .put("defects", inspection.kinds.map(kind => "Lỗi {type_codes[kind]}"))
+          .finish()
+      )
+    }
+  }
+
+  path = "/orders/{@order_ids[order]}/final-inspections"
+  expect @buyers[order].client.get(path).body == "\{\"items\":[{items.join(",")}]}"
+  expect @buyers[1 - order].client.get(path).status() == 404
+}
+
+// ## The tests
+
+// Each filter is tried alone too, since several together seldom pick a piece.
+fn Model.compare_all(self, combined: Filter) {
+  filters = [
+    Filter {},
+    Filter { model: 0 },
+    Filter { lot: 1 },
+    Filter { order: 0 },
+    Filter { from: 1 },
+    Filter { to: 1 },
+    combined,
+  ]
+  for filter in filters { @compare_reports(filter) }
+  for order in 0..2 { @compare_final_inspections(order) }
+}
+
+test "the reports agree with a plain model" (starts: [Start; 3], actions: Actions, filter: Filter) {
+  set_time_limit(3m)
+  with_server(() => work(starts, actions).compare_all(filter))
+}
+
+fn flaws_of(kind: TypeNumber, origin: Place, cost: u16, second: Flaw? = none) -> Flaws {
+  Flaws { first: Flaw { kind, origin, cost }, second }
+}
+
+// Generated work is often short, and a quick run tries little of it. This has every kind of action.
+test "the reports agree with the model after a busy week" {
+  starts = [
+    Start { labels: Labels { model: 0, lot: 0, order: 0 }, is_a_day_later: false, stations: 3 },
+    Start { labels: Labels { model: 0, lot: 1, order: 0 }, is_a_day_later: true, stations: 1 },
+    Start { labels: Labels { model: 1, lot: 1, order: none }, is_a_day_later: true, stations: 2 },
+  ]
+  actions: List<Action> = [
+    :reject(0, flaws_of(0, 0, 900, Flaw { kind: 0, origin: 0, cost: 40 })),
+    :reject(0, flaws_of(1, 2, 70)),
+    :try_to_pass(0, 3),
+    :try_to_pass(1, 2),
+    :reject(1, flaws_of(0, 0, 300, Flaw { kind: 1, origin: 1, cost: 0 })),
+    :toggle_checklist(1, 0),
+    :pass_through(1, 1),
+    :scrap(1, flaws_of(0, 1, 5000)),
+    :pass_through(2, 1),
+    :correct(2, 0, none),
+    :correct(1, 3, 45),
+    :correct(3, 2, 1),
+    :move(1, Labels { model: 1, lot: 0, order: 1 }),
+    :move(2, Labels { model: 0, lot: 1, order: 0 }),
+  ]
+  with_server(() => work(starts, actions)
+    .compare_all(Filter { model: 0, order: 0, from: 0, to: 1 }))
 }
