@@ -1,5 +1,6 @@
 import keys
 import server/access_test { Customer }
+import server/request_search
 import server/scenarios { anonymous }
 import server/test_db
 import ./line { Station }
@@ -82,4 +83,17 @@ fn set_up_buyer(name: Str) -> Customer {
 test "no route shows a buyer another's orders, or the factory's own records" {
   set_time_limit(5m)
   access_test.run(with_server, set_up_buyer, read_rows: test_db.rows)
+}
+
+// An admin may use every route, so the search gets past the test of the caller's role.
+fn set_up_factory(name: Str) -> Customer {
+  buyer = set_up_buyer(name)
+  _ = add_piece("{name.upper_ascii()}-2")
+  Customer { people: [add_person("{name}'s admin", :admin).client] + buyer.people }
+}
+
+// The database's rules would refuse a bad write with a 500, so this looks for those too.
+test "no run of requests gets a 500" (seed: request_search.Seed) {
+  set_time_limit(5m)
+  request_search.run(with_server, seed, set_up_factory, requests: 200)
 }
