@@ -1,3 +1,4 @@
+import json
 import keys
 import server/access_test { Customer }
 import server/request_search
@@ -5,8 +6,8 @@ import server/scenarios { anonymous }
 import server/test_db
 import ./line { Station }
 import ./scenes {
-  add_defect_type, add_order, add_person, add_piece, admin, fault, inspect, pass_at, server_keys,
-  set_checklist, with_new_key, with_server,
+  add_defect_type, add_order, add_person, add_piece, admin, check_body, fault, inspect, pass_at,
+  server_keys, set_checklist, with_new_key, with_server,
 }
 
 with scenarios
@@ -58,7 +59,12 @@ fn set_up_buyer(name: Str) -> Customer {
   _ = add_piece(code, lot: "TIMBER-{code}", order_id: order_id)
   _ = inspect(code, :drying, [fault("EARLY-{code}", :drying, 123_456_789)])
   pass_at(code, Station.all[..3])
-  _ = inspect(code, :finishing, [fault("FINAL-{code}", :assembly, 987_654_321)])
+  caught = inspect(code, :finishing, [fault("FINAL-{code}", :assembly, 987_654_321)])
+  for origin in Station.all {
+    body = json.object().put("origin", origin).finish()
+    _ = admin().patch("/defects/{caught.int_at("defects.0.id")}", body)
+  }
+
   pass_at(code, [:finishing])
   for path in ["/orders", "/orders/{order_id}/final-inspections"] {
     _ = buyer.client.get("{path}?after={buyer.client.get("{path}?limit=1").text_at("next")}")
@@ -85,11 +91,35 @@ test "no route shows a buyer another's orders, or the factory's own records" {
   access_test.run(with_server, set_up_buyer, read_rows: test_db.rows)
 }
 
-// An admin may use every route, so the search gets past the test of the caller's role.
+// The search only copies its own people's requests, so one of them is an admin who uses each route.
 fn set_up_factory(name: Str) -> Customer {
-  buyer = set_up_buyer(name)
-  _ = add_piece("{name.upper_ascii()}-2")
-  Customer { people: [add_person("{name}'s admin", :admin).client] + buyer.people }
+  (buyer, staff) = (add_person(name, :buyer), add_person("{name}'s admin", :admin).client)
+  code = name.upper_ascii()
+  _ = staff.post("/accounts", json.object().put("name", name).put("role", "inspector").finish())
+  _ = staff.post("/defect-types", json.object().put("code", code).put("name", name).finish())
+  _ = staff.put("/checklists/drying", json.object().put("defect_types", [code]).finish())
+  order = json.object().put("buyer_id", buyer.id).put("reference", "PO-1").finish()
+  order_id = staff.post("/orders", order).int_at("id")
+
+  // These leave a piece to be repaired at each station.
+  for place, station in Station.all {
+    serial = "{code}-{place}"
+    piece = json.object().put("serial", serial).put("model", "CHAIR").put("lot", "L1").finish()
+    _ = staff.post("/pieces", piece)
+    _ = staff.patch("/pieces/{serial}", json.object().put("order_id", order_id).finish())
+    path = "/pieces/{serial}/checks"
+    for earlier in Station.all[..place] {
+      _ = with_new_key(staff).post(path, check_body(earlier, []))
+    }
+
+    caught = with_new_key(staff).post(path, check_body(station, [fault(code, station, 5)]))
+    _ = staff.patch(
+      "/defects/{caught.int_at("defects.0.id")}",
+      `{"origin":"drying","repair_cost":7}`,
+    )
+  }
+
+  Customer { people: [staff, buyer.client] }
 }
 
 // The database's rules would refuse a bad write with a 500, so this looks for those too.
