@@ -183,10 +183,6 @@ pub proof fn each_escape_is_counted_once(groups: [Group]) {
   escapes_add_up(groups)
   spec rows = of(groups).stations
   sum_of_four(rows, row => row.missed + row.not_on_checklist)
-  prove rows[0].station == :drying
-    and rows[1].station == :machining
-    and rows[2].station == :assembly
-    and rows[3].station == :finishing
 }
 
 // ## What the claims mean

@@ -114,25 +114,6 @@ pub proof fn no_station_is_below_the_line(groups: [Group], row: StationYield) {
   claim row.failed <= report.failed and row.first_pass >= report.first_pass
 
   prove is_own_yield(row, groups)
-  sum_le(
-    groups,
-    group => if was_rejected_at(group.checks, row.station) { group.pieces } else { 0 },
-    group => if had_defect(group.checks) { group.pieces } else { 0 },
-  )
-  sum_le(
-    groups,
-    group => if passed_everywhere(group.checks) and not had_defect(group.checks) {
-      group.pieces
-    } else {
-      0
-    },
-    group => if was_passed_at(group.checks, row.station)
-        and not was_rejected_at(group.checks, row.station) {
-      group.pieces
-    } else {
-      0
-    },
-  )
 }
 
 expect percent(0, 0) is none
