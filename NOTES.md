@@ -5,6 +5,7 @@
 - **When does a piece enter the yield?** The spec doesn't say. Here it fails at its first defect, and passes only once finishing has passed it. A clean piece that's still on the line is left out and counted apart. So an unfinished repair can't flatter the yield, but a batch reads low until it's done.
 - **Is the station that caused a defect also blamed for missing it?** Here it is, if its checklist covered the defect and its own check passed the piece.
 - **What is a "final inspection"?** Here it's every check at finishing, failed ones included, with the names of the defects found. So a buyer can tell that a piece was repaired at finishing, but learns nothing of earlier checks, costs, causes, lots or inspectors.
+- **May a buyer see their own account's number?** Here they do, as their orders' `buyer_id`. It's from a counter, so it shows how many accounts were added before theirs, but nothing of any order or piece.
 - **Is a repair that didn't hold a new defect?** Here every defect that a check lists is its own, with its own cost and blame, since a second crack looks just like the first. To add to the cost of one that's already recorded, a supervisor corrects it.
 - **Can a piece be scrapped?** The spec only speaks of repairs. Here it can, and it's a failed piece. The loss is entered as its defects' repair cost.
 

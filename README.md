@@ -75,16 +75,37 @@ The escapes report has a row for each station:
 
 ## What's proved, and what's tested
 
-These are proved of the functions that decide and add up, for any checks and defects that they're given:
+### Proved
+
+These hold of the functions that decide and add up, for any checks and defects that they're given:
 
 - A check passes only if it found no defect. A piece is a first-time pass exactly when all four stations passed it and none of its checks failed.
 - A piece with any number of failed checks is one failed piece, and every piece is counted once. The yield shows 100% only if no piece failed.
-- Each station is charged exactly the cost of the defects that began there, and the four charges add up to the total. Each is split by where its defects were caught.
-- A station is blamed for a defect exactly when it passed the piece with that type on its checklist, is at or after the origin, and is before the station that caught it.
+- A station's own yield counts exactly the pieces that it passed at once, and those that it failed. It never has more failures than the whole line, or fewer first-time passes.
+- Each station is charged exactly the defects that began there and their cost, and the four charges add up to the total. Each cell of the table has the count and the cost for its origin and its column.
+- `by_distance` has each defect once, at the distance that it traveled. Each mean distance is the true mean, to the nearest hundredth.
+- A station is blamed for a defect exactly when it passed the piece with that type on its checklist, is at or after the origin, and is before the station that caught it. The others that got past it are its `not_on_checklist`.
 - A piece's next station never skips one, and it has one until it's finished or scrapped.
 
-The database checks on every write that a check isn't changed or deleted, that a defect isn't deleted, that a check passed exactly if it has no defects, and that no defect begins after it's caught.
+It's also proved that every route but the health check asks for a sign-in, and that src/orders has just its three routes. The compiler lets no other module's route take a caller who may be a buyer.
 
-The rest is only tested. That includes the SQL that feeds those functions, which finds the checklists and groups and filters the rows, and the ranking of causes. Generated work compares the three reports with a plain model. Also only tested are who may call each route, what a buyer sees, the stations' own yields, the reports' distances, simultaneous checks, and that a retry isn't charged twice.
+The proofs stop at those functions. They don't cover the SQL that picks and groups their rows, the JSON that's sent, or the library's test of a caller's token and role.
+
+### Checked by the database on every write
+
+- A piece's check needs a pass at the station before, and a second attempt needs a first that sent it for repair. So no piece skips a station, or is checked where it has already passed, or after it's scrapped.
+- A check, a checklist or a correction isn't changed, and a check, a defect or a correction isn't deleted.
+- A check passed exactly if it has no defects, and no defect begins after it's caught.
+- The stations that a defect can be blamed on are exactly the earlier ones that passed the piece with its type on their checklist.
+- A defect keeps its type and its check, and its origin and cost only change as its latest correction says.
+
+The rules on the order of checks and on blame are checked as a row is added, so they weren't run on rows from before their migrations. None of these stops the database's owner from truncating a table or dropping a rule.
+
+### Only tested
+
+- **The SQL behind the reports, and the ranking of causes.** Generated work passes, repairs, scraps and moves pieces, changes checklists and corrects defects. Every figure of the three reports is then compared with a plain model, under each filter and each split.
+- **What a buyer sees.** src/privacy.tests plays three scenes with and without a secret: what happened before finishing, a defect's cost and origin, and another buyer's order. A buyer's replies from every route have to be the same, byte for byte. The model also gives each buyer's whole list of final inspections. Nothing compares how long a reply takes.
+- **Which role may call each route,** simultaneous checks and corrections, and that a retry isn't charged twice.
+- **That valid work is accepted,** and that generated runs of requests get no 500.
 
 test/factory.py runs the built server with 50,000 pieces. With a million, on four cores, the yield took about 7 s and the other reports under 2 s. A request has 30 s, so filter by date beyond a few million.
