@@ -1,5 +1,7 @@
 import keys
+import tasks
 import server/scenarios { anonymous }
+import server/test_db
 import ./scenes { add_person, admin, server_keys, with_server, with_token }
 
 with scenarios
@@ -31,5 +33,19 @@ test "a token stops working once it's replaced or revoked" {
     expect admin().delete("/accounts/{lan.id}/token").status() == 204
     expect renewed.get("/accounts").status() == 401
     expect admin().delete("/accounts/99/token").status() == 404
+  })
+}
+
+// Whichever goes first, the account ends with no token.
+test "an admin can't outlast their revocation by replacing their own token at the same time" {
+  with_server(() => {
+    kim = add_person("kim", :admin)
+    path = "/accounts/{kim.id}/token"
+    replies = simulate(only: [], () => {
+      tasks.map_index(2, i => if i == 0 { admin().delete(path) } else { kim.client.post(path, "") })
+    })
+
+    expect replies[0].status() == 204 and replies[1].status() is 201 | 401
+    expect test_db.rows("select name from account where token_hash is not null").is_empty()
   })
 }
