@@ -1,8 +1,9 @@
 import json
 import keys
+import tasks
 import server/access_test { Customer }
 import server/request_search
-import server/scenarios { anonymous }
+import server/scenarios { anonymous, wait }
 import server/test_db
 import ./line { Station }
 import ./scenes {
@@ -45,6 +46,46 @@ test "each route turns away the roles below its own" {
         status = with_new_key(client).call(method, path, "").status()
         expect (status == 403) == (rank < Int(least)) and status != 401 and status < 500
       }
+    }
+  })
+}
+
+test "no write is saved after its token has been revoked or replaced" {
+  writes: List<(Text, Text, Text)> = [
+    ("POST", "/pieces", `{"serial":"P2","model":"CHAIR","lot":"L1"}`),
+    ("POST", "/pieces/P1/checks", check_body(:drying, [fault("CRACK", :drying, 5)])),
+    ("POST", "/defect-types", `{"code":"WARP","name":"Cong vênh"}`),
+    ("PUT", "/checklists/drying", `{"defect_types":["CRACK"]}`),
+    ("POST", "/orders", `{"buyer_id":2,"reference":"PO-1"}`),
+    ("PATCH", "/pieces/P1", `{"lot":"L2"}`),
+    ("PATCH", "/defects/1", `{"repair_cost":0}`),
+    ("POST", "/accounts", `{"name":"Kim again","role":"admin"}`),
+    ("POST", "/accounts/2/token", `{}`),
+    ("DELETE", "/accounts/2/token", `{}`),
+  ]
+  withdrawal = each("DELETE", "POST")
+  with_server(() => {
+    _ = add_person("ann", :buyer)
+    _ = add_defect_type("CRACK")
+    _ = add_piece("P1")
+    _ = inspect("P1", :drying, [fault("CRACK", :drying, 5)])
+    for (method, path, body) in writes {
+      // The request is signed in by its headers, and its token is withdrawn before its body ends.
+      kim = add_person("kim", :admin)
+      statuses = tasks.map_index(2, turn => {
+        if turn == 0 {
+          return with_new_key(kim.client).with_slow_body(500ms).call(method, path, body).status()
+        }
+
+        wait(100ms)
+        admin().call(withdrawal, "/accounts/{kim.id}/token", "").status()
+      })
+
+      expect statuses == [401, if withdrawal == "DELETE" { 204 } else { 201 }]
+
+      // Only the token was wrong.
+      lan = add_person("lan", :admin)
+      expect with_new_key(lan.client).call(method, path, body).status() is 200..=204
     }
   })
 }
