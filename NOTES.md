@@ -17,6 +17,7 @@
 4. A station is blamed for missing a defect only if the defect was already there, and was on its checklist when it passed the piece.
 5. A buyer sees the final inspections of their own orders, and nothing else.
 6. No piece skips a station, and a recorded check is never lost or undone.
+7. Once a token has been revoked or replaced, nothing more is saved with it.
 
 ## Other rules
 
@@ -32,5 +33,6 @@
 - Serials, models, lots and defect types' codes have 1 to 64 of A-Z, 0-9, `-`, `_` and `.`, and begin with a letter or a digit. Names and references have 1 to 200 characters. A request's body has at most 64 KiB.
 - An order's id is a random number of up to 15 digits, so that it doesn't count other buyers' orders. Orders are listed oldest first, by `added_at`. Those from before that field keep their small ids, and have the time of the upgrade.
 - If a piece is moved to another order, its final inspections go with it.
+- An account's writes take turns, and revoking or replacing its token waits for the one that's being saved. A buyer's read that had already begun may still be answered.
 - An idempotency key is remembered for a day.
 - ADMIN_TOKEN signs in as account 1, and can only be revoked by changing that setting.

@@ -106,6 +106,7 @@ The rules on the order of checks and on blame are checked as a row is added, so 
 - **The SQL behind the reports, and the ranking of causes.** Generated work passes, repairs, scraps and moves pieces, changes checklists and corrects defects. Every figure of the three reports is then compared with a plain model, under each filter and each split.
 - **What a buyer sees.** src/privacy.tests plays three scenes with and without a secret: what happened before finishing, a defect's cost and origin, and another buyer's order. A buyer's replies from every route have to be the same, byte for byte. The model also gives each buyer's whole list of final inspections. Nothing compares how long a reply takes.
 - **Which role may call each route,** simultaneous checks and corrections, and that a retry isn't charged twice.
+- **That a withdrawn token saves nothing,** even by a request that had already signed in with it.
 - **That valid work is accepted,** and that generated runs of requests get no 500.
 
 test/factory.py runs the built server with 50,000 pieces. With a million, on four cores, the yield took about 7 s and the other reports under 2 s. A request has 30 s, so filter by date beyond a few million.

@@ -12,3 +12,6 @@ limits src/main.stet
   // A buyer is signed in too, so any other route has to ask for a role.
   only src/orders may use http.SignedIn.admit
   nobody may use verbs.HasRole.admit
+
+  // A route that took this would skip the last look at its token, which access.Admin takes.
+  nobody may use http.Staff.admit

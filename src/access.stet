@@ -1,14 +1,16 @@
 // Who is calling, and which rows they may reach. A statement can only take a table from one of
 // these functions, and each asks for a caller of the role that it needs.
 
+import error
 import json { Json }
 import keys
 import sql { Row }
 import server/auth
+import server/db { Tx }
 import server/http { SignedIn, Staff }
 import server/row_ids
 import server/tables
-import server/verbs { NoDatabase }
+import server/verbs
 import ./line { Verdict }
 
 // ## Callers
@@ -18,58 +20,79 @@ pub type Role = buyer | inspector | supervisor | admin
 pub Role is Json
 pub Role is Row
 
+// What a request signed in with. ADMIN_TOKEN isn't stored, so it has no hash.
+pub type Credential { account_id: Int, token_hash: [u8; 32]? }
+
 // Anyone who works at the factory, which is everyone but a buyer.
 pub check Inspector { pub readonly id: Int }
 
-pub Inspector is verbs.Caller<Text> {
+pub Inspector is verbs.Caller<Credential> {
   checks = ["inspector"]
   role = Int(Role.inspector)
 
-  fn admit(take by: SignedIn<Text>, _: (), edit _tx: NoDatabase) -> Inspector {
-    Inspector { id: account_id(by) }
+  fn admit(take by: SignedIn<Credential>, _: (), edit tx: Tx) -> Inspector {
+    Inspector { id: hold_token(by, edit tx) }
   }
 }
 
 // A supervisor or an admin.
 pub check Supervisor { pub readonly id: Int }
 
-pub Supervisor is verbs.Caller<Text> {
+pub Supervisor is verbs.Caller<Credential> {
   checks = ["supervisor"]
   role = Int(Role.supervisor)
 
-  fn admit(take by: SignedIn<Text>, _: (), edit _tx: NoDatabase) -> Supervisor {
-    Supervisor { id: account_id(by) }
+  fn admit(take by: SignedIn<Credential>, _: (), edit tx: Tx) -> Supervisor {
+    Supervisor { id: hold_token(by, edit tx) }
   }
 }
 
 pub fn Supervisor.as_inspector(self) -> Inspector { Inspector { id: @id } }
 
-pub type Admin = Staff<Text>
+pub check Admin { staff: Staff<Credential> }
 
-fn account_id(caller: SignedIn<Text>) -> Int {
-  caller.id.to_int() else panic("sign_in names each caller by their account's id")
+pub Admin is verbs.Caller<Credential> {
+  checks = ["admin"]
+
+  fn admit(take by: Staff<Credential>, _: (), edit tx: Tx) -> Admin {
+    _ = hold_token(http.caller_of_staff(by), edit tx)
+    Admin { staff: by }
+  }
+}
+
+// Returns the caller's account, or fails with 401 if their token was withdrawn after `sign_in` ran.
+// A change then keeps the account's lock until it commits, and `set_token` waits for that.
+fn hold_token(caller: SignedIn<Credential>, edit tx: Tx) -> Int {
+  hash = caller.id.token_hash else return caller.id.account_id
+  tx.lock(caller.owner())
+  tx.one<Int>("select id from {Accounts.rows()} where token_hash = {hash}")
+    else fail error.new(401, "sign in to do this")
 }
 
 // The first migration adds this account.
-const admin_id: Str = "1"
+const admin_id = 1
 
 data TokenOwner is Row { id: Int, role: Role }
 
 // The admin's token is a setting. Every other is stored, as its hash.
-pub fn sign_in(request: http.SignInRequest, admin_token: keys.Key) -> auth.SignIn<Text> {
+pub fn sign_in(request: http.SignInRequest, admin_token: keys.Key) -> auth.SignIn<Credential> {
   proof = auth.verify_key("ADMIN_TOKEN", request.bearer(), admin_token) catch e {
     return auth.key_unavailable(e)
   }
 
   if proof is not none {
-    return auth.by_proof_lookup(proof, _ => :found(copy admin_id, Int(Role.admin)))
+    admin = Credential { account_id: admin_id, token_hash: none }
+    return auth.by_proof_lookup_with_id(proof, _ => :found(admin, Int(Role.admin)), account_name)
   }
 
-  auth.by_hash(request.bearer(), hash => {
+  auth.by_hash_with_id(request.bearer(), hash => {
     owner = Accounts.whole().find_by_token<TokenOwner>("token_hash", hash) else return :unknown
-    :found("{owner.id}", Int(owner.role))
-  })
+    :found(Credential { account_id: owner.id, token_hash: hash }, Int(owner.role))
+  }, account_name)
 }
+
+// Idempotency keys go by this, so a retry under a new token is still a retry.
+fn account_name(credential: Credential) -> Text { "{credential.account_id}" }
 
 // ## Accounts
 
@@ -82,6 +105,12 @@ Accounts is tables.Shared {
 
 pub fn accounts(_: Supervisor) -> sql.Rows<Accounts> { Accounts.rows().read_only() }
 pub fn editable_accounts(_: Admin) -> sql.Writable<Accounts, sql.Everyone> { Accounts.rows() }
+
+// Replaces the account's token, or revokes it. Fails with 404 if there's no such account.
+pub fn set_token(admin: Admin, edit tx: Tx, id: Int, hash: [u8; 32]?) {
+  tx.lock(http.owner_for(admin.staff, "{id}"))
+  tx.must_change("update {Accounts.rows()} set token_hash = {hash} where id = {id}")
+}
 
 // ## Defect types and checklists
 
@@ -135,9 +164,9 @@ pub fn orders(_: Inspector) -> sql.Rows<Orders> { Orders.rows().read_only() }
 pub fn editable_orders(_: Supervisor) -> sql.Writable<Orders, sql.Everyone> { Orders.rows() }
 
 // A buyer sees their own, and the factory's people see them all.
-pub fn visible_orders(caller: SignedIn<Text>) -> sql.Rows<Orders> {
+pub fn visible_orders(caller: SignedIn<Credential>) -> sql.Rows<Orders> {
   if caller.role >= Int(Role.inspector) { return Orders.rows().read_only() }
-  Orders.rows().where("buyer_id = {account_id(caller)}").read_only()
+  Orders.rows().where("buyer_id = {caller.id.account_id}").read_only()
 }
 
 // ## Pieces
@@ -200,7 +229,7 @@ pub data FinalInspection is Json, Row {
 }
 
 // There are none if the order is another buyer's.
-pub fn final_inspections(caller: SignedIn<Text>, order_id: Int) -> sql.Rows<FinalInspection> {
+pub fn final_inspections(caller: SignedIn<Credential>, order_id: Int) -> sql.Rows<FinalInspection> {
   """
     select serial, model, attempt, verdict, checked_at,
       array(

@@ -7,10 +7,10 @@ import server/http
 import server/owned
 import server/row
 import server/verbs { Verbs }
-import ./access { Admin, Role, Supervisor }
+import ./access { Admin, Credential, Role, Supervisor }
 import ./names { Name }
 
-pub fn add_routes(edit router: http.Router<Text>) {
+pub fn add_routes(edit router: http.Router<Credential>) {
   router.change("POST /accounts", add_account)
   router.read("GET /accounts", list_accounts)
   router.change("DELETE /accounts/:id/token", revoke_token)
@@ -40,13 +40,9 @@ fn list_accounts(supervisor: Supervisor, paging: owned.Wanted<500>) -> Page<Acco
 // The account's last token stops working.
 fn replace_token(admin: Admin, edit tx: Tx, id: Int) -> http.Response {
   token = auth.new_token()
-  tx.must_change(
-    "update {access.editable_accounts(admin)} set token_hash = {token.hash} where id = {id}"
-  )
+  access.set_token(admin, edit tx, id, token.hash)
   http.json_with_token(201, "token", token)
 }
 
 // The account stays, since the records name whoever made them.
-fn revoke_token(admin: Admin, edit tx: Tx, id: Int) {
-  tx.must_change("update {access.editable_accounts(admin)} set token_hash = null where id = {id}")
-}
+fn revoke_token(admin: Admin, edit tx: Tx, id: Int) { access.set_token(admin, edit tx, id, none) }

@@ -8,11 +8,11 @@ import server/owned
 import server/row
 import server/row_ids { Id }
 import server/verbs { Verbs }
-import ./access { Checklists, DefectTypes, Inspector, Supervisor }
+import ./access { Checklists, Credential, DefectTypes, Inspector, Supervisor }
 import ./line { Station }
 import ./names { Code, Name }
 
-pub fn add_routes(edit router: http.Router<Text>) {
+pub fn add_routes(edit router: http.Router<Credential>) {
   router.change("POST /defect-types", add_defect_type)
   router.read("GET /defect-types", list_defect_types)
   router.change("PUT /checklists/:station", set_checklist)

@@ -8,14 +8,14 @@ import server/http { Created }
 import server/row
 import server/row_ids { Id }
 import server/verbs { Verbs }
-import ./access { Checks, Defects, Inspector }
+import ./access { Checks, Credential, Defects, Inspector }
 import ./blame { Pass, Trail }
 import ./checklists
 import ./line { Check, Outcome, Station, Verdict }
 import ./names { Code }
 import ./pieces { Piece }
 
-pub fn add_routes(edit router: http.Router<Text>) {
+pub fn add_routes(edit router: http.Router<Credential>) {
   // A retry of a failed check looks just like a second failure, and would be charged again. Only
   // its key tells them apart.
   router.change("POST /pieces/:serial/checks", record_check, key: :required)

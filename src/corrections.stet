@@ -7,11 +7,11 @@ import server/db { Page, Tx }
 import server/http
 import server/owned
 import server/verbs { Verbs }
-import ./access { Supervisor }
+import ./access { Credential, Supervisor }
 import ./checks { RepairCost }
 import ./line { Station }
 
-pub fn add_routes(edit router: http.Router<Text>) {
+pub fn add_routes(edit router: http.Router<Credential>) {
   router.change("PATCH /defects/:id", correct_defect)
   router.query("GET /defects/:id/corrections", list_corrections)
 }

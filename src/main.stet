@@ -8,7 +8,7 @@ import system
 import server/config
 import server/db { Db }
 import server/http
-import ./access { Role }
+import ./access { Credential, Role }
 import ./accounts
 import ./database
 import ./corrections
@@ -18,7 +18,7 @@ import ./pieces
 import ./orders
 import ./checklists
 
-fn add_routes(edit router: http.Router<Text>) {
+fn add_routes(edit router: http.Router<Credential>) {
   // Nobody gets more than the health check without signing in.
   claim before http.Router.adds(_, route, _) {
     route.entry is :credential | :staff or route.text == "GET /healthz"

@@ -8,10 +8,10 @@ import server/http { Created, SignedIn }
 import server/owned
 import server/row_ids { Id }
 import server/verbs { Verbs }
-import ./access { FinalInspection, Orders, Role, Supervisor }
+import ./access { Credential, FinalInspection, Orders, Role, Supervisor }
 import ./names { Name }
 
-pub fn add_routes(edit router: http.Router<Text>) {
+pub fn add_routes(edit router: http.Router<Credential>) {
   // package.stet lets no other module's routes take a buyer. One that's added here needs a scene in
   // privacy.tests.
   claim before http.Router.adds(_, route, _) {
@@ -49,13 +49,13 @@ fn add_order(supervisor: Supervisor, edit tx: Tx, new: NewOrder) -> Created<Orde
   Created(added)
 }
 
-fn list_orders(caller: SignedIn<Text>, paging: owned.Wanted<500>) -> Page<Order> {
+fn list_orders(caller: SignedIn<Credential>, paging: owned.Wanted<500>) -> Page<Order> {
   db.page<Order>(access.visible_orders(caller), "added_at, id", paging.page())
 }
 
 // Another buyer's order gets 404, as if it didn't exist.
 fn list_final_inspections(
-  caller: SignedIn<Text>,
+  caller: SignedIn<Credential>,
   edit tx: Tx,
   id: Int,
   paging: owned.Wanted<500>,

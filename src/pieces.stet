@@ -8,10 +8,10 @@ import server/http { Created }
 import server/owned
 import server/row_ids { Id }
 import server/verbs { Verbs }
-import ./access { Inspector, Pieces, Supervisor }
+import ./access { Credential, Inspector, Pieces, Supervisor }
 import ./names { Code }
 
-pub fn add_routes(edit router: http.Router<Text>) {
+pub fn add_routes(edit router: http.Router<Credential>) {
   router.change("POST /pieces", add_piece)
   router.read("GET /pieces", list_pieces)
   router.change("PATCH /pieces/:serial", correct_piece)

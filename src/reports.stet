@@ -6,13 +6,13 @@ import server/db { Page, Tx }
 import server/http
 import server/owned
 import server/verbs { Verbs }
-import ./access { Supervisor }
+import ./access { Credential, Supervisor }
 import ./escapes { Escapes }
 import ./line { Check, Station, Verdict }
 import ./pieces { Filter }
 import ./yields { Yield }
 
-pub fn add_routes(edit router: http.Router<Text>) {
+pub fn add_routes(edit router: http.Router<Credential>) {
   router.query("GET /reports/yield", report_yield)
   router.query("GET /reports/escapes", report_escapes)
   router.query("GET /reports/causes", report_causes)
