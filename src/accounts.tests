@@ -49,3 +49,11 @@ test "an admin can't outlast their revocation by replacing their own token at th
     expect test_db.rows("select name from account where token_hash is not null").is_empty()
   })
 }
+
+test "the server never says that it has revoked ADMIN_TOKEN, which only its setting can do" {
+  with_server(() => {
+    expect admin().delete("/accounts/1/token").status() == 409
+    expect admin().post("/accounts/1/token", "").status() == 409
+    expect admin().get("/accounts").status() == 200
+  })
+}
