@@ -1,6 +1,6 @@
 import keys
 import tasks
-import server/scenarios { anonymous }
+import server/scenarios { TestClient, anonymous }
 import server/test_db
 import ./scenes { add_person, admin, server_keys, with_server, with_token }
 
@@ -55,5 +55,42 @@ test "the server never says that it has revoked ADMIN_TOKEN, which only its sett
     expect admin().delete("/accounts/1/token").status() == 409
     expect admin().post("/accounts/1/token", "").status() == 409
     expect admin().get("/accounts").status() == 200
+  })
+}
+
+// Account 1 is ADMIN_TOKEN's, and the others have one of each role.
+type AccountId = Int where 1 <= it <= 5
+data Withdrawal { account_id: AccountId, gives_new_token: Bool }
+type Withdrawals = List<Withdrawal> where it.size <= 8
+data Token { account_id: Int, client: TestClient, works: Bool = true }
+
+test "a token works until the server says that it's revoked or replaced" (steps: Withdrawals) {
+  set_time_limit(3m)
+  with_server(() => {
+    var tokens: List<Token> = [Token { account_id: 1, client: admin() }]
+    for role in Role.all {
+      person = add_person(role.name, role)
+      tokens.push(Token { account_id: person.id, client: person.client })
+    }
+
+    for Withdrawal { account_id, gives_new_token } in steps {
+      method = if gives_new_token { "POST" } else { "DELETE" }
+      reply = admin().call(method, "/accounts/{account_id}/token", "")
+      if reply.status() < 300 {
+        for edit token in tokens {
+          if token.account_id == account_id { token.works = false }
+        }
+
+        if gives_new_token {
+          tokens.push(Token { account_id, client: with_token("new", reply.text_at("token")) })
+        }
+      } else {
+        expect reply.status() == 409 and account_id == 1
+      }
+
+      for token in tokens {
+        expect token.client.get("/orders").status() == if token.works { 200 } else { 401 }
+      }
+    }
   })
 }
