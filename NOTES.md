@@ -35,4 +35,4 @@
 - If a piece is moved to another order, its final inspections go with it.
 - An account's writes take turns, and revoking or replacing its token waits for the one that's being saved. A buyer's read that had already begun may still be answered.
 - An idempotency key is remembered for a day.
-- ADMIN_TOKEN signs in as account 1, and can only be revoked by changing that setting.
+- ADMIN_TOKEN signs in as account 1, and can only be revoked by changing that setting. That account has no other token, and a request to revoke or replace its token gets 409.

@@ -108,6 +108,10 @@ pub fn editable_accounts(_: Admin) -> sql.Writable<Accounts, sql.Everyone> { Acc
 
 // Replaces the account's token, or revokes it. Fails with 404 if there's no such account.
 pub fn set_token(admin: Admin, edit tx: Tx, id: Int, hash: [u8; 32]?) {
+  if id == admin_id {
+    fail error.conflict("Its token is the ADMIN_TOKEN setting.", code: "token_is_a_setting")
+  }
+
   tx.lock(http.owner_for(admin.staff, "{id}"))
   tx.must_change("update {Accounts.rows()} set token_hash = {hash} where id = {id}")
 }

@@ -1,7 +1,10 @@
 import keys
 import tasks
+import server/db { Schema }
 import server/scenarios { TestClient, anonymous }
 import server/test_db
+import ./database
+import ./main
 import ./scenes { add_person, admin, server_keys, with_server, with_token }
 
 with scenarios
@@ -55,6 +58,18 @@ test "the server never says that it has revoked ADMIN_TOKEN, which only its sett
     expect admin().delete("/accounts/1/token").status() == 409
     expect admin().post("/accounts/1/token", "").status() == 409
     expect admin().get("/accounts").status() == 200
+  })
+}
+
+test "an upgrade ends a second token that ADMIN_TOKEN's account was given, and no other" {
+  inserts: List<Sql> = [
+    "update account set token_hash = sha256('second')",
+    "insert into account (name, role, token_hash) values ('kim', 'admin', sha256('kim'))",
+  ]
+  before_the_rule = database.Migrations.steps[..25]
+  test_db.run(main.main, before_the_rule, inserts: inserts, () => {
+    expect with_token("second", "second").get("/accounts").status() == 401
+    expect with_token("kim", "kim").get("/accounts").status() == 200
   })
 }
 

@@ -221,5 +221,15 @@ pub Migrations is db.Schema {
       "add_order_time",
       "alter table buyer_order add column added_at timestamptz not null default now()",
     ),
+
+    // Account 1 is ADMIN_TOKEN's, so changing that setting has to be enough to shut it.
+    db.step(
+      "first_account_stores_no_token",
+      """
+        update account set token_hash = null where id = 1;
+        alter table account add constraint first_account_stores_no_token
+          check (id <> 1 or token_hash is null)
+        """,
+    ),
   ]
 }
