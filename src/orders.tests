@@ -28,6 +28,16 @@ test "an order is for a buyer, who sees only their own" {
   })
 }
 
+test "a buyer isn't shown their account's number, which counts the accounts before it" {
+  with_server(() => {
+    ann = add_person("ann", :buyer)
+    _ = scenes.add_order(ann, "PO-1")
+    listed = ann.client.get("/orders")
+    expect listed.text_at("items.0.reference") == "PO-1" and not listed.contains("buyer_id")
+    expect add_person("mai", :inspector).client.get("/orders").int_at("items.0.buyer_id") == ann.id
+  })
+}
+
 test "orders are listed oldest first, including those that a counter numbered" {
   inserts: List<Sql> = [
     "insert into account (name, role) values ('ann', 'buyer')",
