@@ -1,9 +1,14 @@
-// Each test plays a scene twice, with and without something that Ann, a buyer, mustn't learn. She
-// then tries every route, and her replies have to be the same in both, byte for byte.
+// Most tests here play a scene twice, with and without something that Ann, a buyer, mustn't learn.
+// She then tries every route, and her replies have to be the same in both, byte for byte.
 import keys
+import sql
+import server/db { Schema }
 import server/scenarios
+import server/test_db
 import server/two_worlds { Worlds }
+import ./database
 import ./line { Station }
+import ./main
 import ./scenes {
   Person, add_defect_type, add_order, add_person, add_piece, admin, check_body, fault, inspect,
   pass_at, server_keys, set_checklist, with_new_key, with_server,
@@ -114,5 +119,27 @@ test "a buyer can't tell that another has an order, or how it went" {
     _ = repair_at_finishing("A1")
     expect ann.client.get("/orders").int_at("items.size") == 2
     expect count_inspections(edit worlds, ann, order_id) == 2
+  })
+}
+
+// The scenes above can't hide what came before Ann's own account. Here every table's counter begins
+// with digits that are easy to spot.
+test "a buyer is shown no number that's from a counter" {
+  inserts: List<Sql> = ["select setval(oid::regclass, 424242000) from pg_class where relkind = 'S'"]
+  test_db.run(main.main, database.Migrations.steps, inserts: inserts, () => {
+    (ann, mai) = (add_person("ann", :buyer), add_person("mai", :inspector))
+    order_id = add_order(ann, "PO-1").int_at("id")
+    for code in ["CRACK", "RUN"] { _ = add_defect_type(code) }
+    _ = set_checklist(:finishing, ["RUN"])
+    _ = add_piece("A1", order_id: order_id)
+    pass_at("A1", Station.all[..3])
+    body = check_body(:finishing, [fault("RUN", :finishing, 70)])
+    expect with_new_key(mai.client).post("/pieces/A1/checks", body).contains("4242420")
+
+    for path in ["/orders", "/orders/{order_id}/final-inspections"] {
+      reply = ann.client.get(path)
+      expect reply.int_at("items.size") == 1
+      expect not reply.contains("4242420")
+    }
   })
 }
