@@ -5,7 +5,7 @@
 - **When does a piece enter the yield?** The spec doesn't say. Here it fails at its first defect, and passes only once finishing has passed it. A clean piece that's still on the line is left out and counted apart. So an unfinished repair can't flatter the yield, but a batch reads low until it's done.
 - **Is the station that caused a defect also blamed for missing it?** Here it is, if its checklist covered the defect and its own check passed the piece.
 - **What is a "final inspection"?** Here it's every check at finishing, failed ones included, with the names of the defects found. So a buyer can tell that a piece was repaired at finishing, but learns nothing of earlier checks, costs, causes, lots or inspectors.
-- **May a buyer see their own account's number?** Here they do, as their orders' `buyer_id`. It's from a counter, so it shows how many accounts were added before theirs, but nothing of any order or piece.
+- **Should the oldest orders get new ids?** Those from before `added_at` keep the small ids that a counter gave them, so their buyers can tell from the gaps how many orders others had then. New ids would end that, and break any link or record that has the old ones.
 - **Is a repair that didn't hold a new defect?** Here every defect that a check lists is its own, with its own cost and blame, since a second crack looks just like the first. To add to the cost of one that's already recorded, a supervisor corrects it.
 - **Can a piece be scrapped?** The spec only speaks of repairs. Here it can, and it's a failed piece. The loss is entered as its defects' repair cost.
 
@@ -31,7 +31,7 @@
 - `from` and `to` pick pieces by the day that they were registered, in Vietnam's time, and include both ends. A report then covers all of those pieces' checks.
 - Costs are whole đồng, from 0 to a billion for each defect.
 - Serials, models, lots and defect types' codes have 1 to 64 of A-Z, 0-9, `-`, `_` and `.`, and begin with a letter or a digit. Names and references have 1 to 200 characters. A request's body has at most 64 KiB.
-- An order's id is a random number of up to 15 digits, so that it doesn't count other buyers' orders. Orders are listed oldest first, by `added_at`. Those from before that field keep their small ids, and have the time of the upgrade.
+- An order's id is a random number of up to 15 digits, so that it doesn't count other buyers' orders. Orders are listed oldest first, by `added_at`. Those from before that field have the time of the upgrade.
 - If a piece is moved to another order, its final inspections go with it.
 - An account's writes take turns, and revoking or replacing its token waits for the one that's being saved. A buyer's read that had already begun may still be answered.
 - An idempotency key is remembered for a day.

@@ -42,7 +42,7 @@ The roles are buyer, inspector, supervisor and admin, and each may also do what 
 
 | Route | Role | Body or query |
 |-|-|-|
-| `GET /orders` | buyer | A buyer gets only their own |
+| `GET /orders` | buyer | A buyer gets only their own, without `buyer_id` |
 | `GET /orders/:id/final-inspections` | buyer | |
 | `POST /pieces` | inspector | `serial`, `model`, `lot`, and optionally `order_id` |
 | `GET /pieces` | inspector | Filters |
@@ -104,7 +104,7 @@ The rules on the order of checks and on blame are checked as a row is added, so 
 ### Only tested
 
 - **The SQL behind the reports, and the ranking of causes.** Generated work passes, repairs, scraps and moves pieces, changes checklists and corrects defects. Every figure of the three reports is then compared with a plain model, under each filter and each split.
-- **What a buyer sees.** src/privacy.tests plays three scenes with and without a secret: what happened before finishing, a defect's cost and origin, and another buyer's order. A buyer's replies from every route have to be the same, byte for byte. The model also gives each buyer's whole list of final inspections. Nothing compares how long a reply takes.
+- **What a buyer sees.** src/privacy.tests plays three scenes with and without a secret: what happened before finishing, a defect's cost and origin, and another buyer's order. A buyer's replies from every route have to be the same, byte for byte. A fourth looks for any number that's from a counter. The model also gives each buyer's whole list of final inspections. Nothing compares how long a reply takes.
 - **Which role may call each route,** simultaneous checks and corrections, and that a retry isn't charged twice.
 - **That a withdrawn token saves nothing,** even by a request that had already signed in with it.
 - **That valid work is accepted,** and that generated runs of requests get no 500.

@@ -167,9 +167,11 @@ pub Orders is row_ids.Table {
 pub fn orders(_: Inspector) -> sql.Rows<Orders> { Orders.rows().read_only() }
 pub fn editable_orders(_: Supervisor) -> sql.Writable<Orders, sql.Everyone> { Orders.rows() }
 
+pub fn is_buyer(caller: SignedIn<Credential>) -> Bool { caller.role < Int(Role.inspector) }
+
 // A buyer sees their own, and the factory's people see them all.
 pub fn visible_orders(caller: SignedIn<Credential>) -> sql.Rows<Orders> {
-  if caller.role >= Int(Role.inspector) { return Orders.rows().read_only() }
+  if not is_buyer(caller) { return Orders.rows().read_only() }
   Orders.rows().where("buyer_id = {caller.id.account_id}").read_only()
 }
 

@@ -27,7 +27,9 @@ pub fn add_routes(edit router: http.Router<Credential>) {
 
 // The reference is the buyer's own, such as the number of their purchase order.
 data NewOrder is Json { buyer_id: Int, reference: Name }
-data Order is Json, Row { id: Id<Orders>, buyer_id: Int, reference: Text, added_at: Moment }
+
+// A buyer isn't shown `buyer_id`, since it counts the accounts before theirs.
+data Order is Json, Row { id: Id<Orders>, buyer_id: Int?, reference: Text, added_at: Moment }
 
 // A client in JavaScript may round a number of over 15 digits.
 const max_order_id = 999_999_999_999_999
@@ -50,7 +52,12 @@ fn add_order(supervisor: Supervisor, edit tx: Tx, new: NewOrder) -> Created<Orde
 }
 
 fn list_orders(caller: SignedIn<Credential>, paging: owned.Wanted<500>) -> Page<Order> {
-  db.page<Order>(access.visible_orders(caller), "added_at, id", paging.page())
+  orders: sql.Rows<Order> = """
+    select id, case when not {access.is_buyer(caller)} then buyer_id end as buyer_id,
+      reference, added_at
+    from {access.visible_orders(caller)}
+    """
+  db.page<Order>(orders, "added_at, id", paging.page())
 }
 
 // Another buyer's order gets 404, as if it didn't exist.
