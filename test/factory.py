@@ -1,5 +1,6 @@
 #!/usr/bin/env python3
-"""Runs the built server through a busy shift, its largest request and a long history.
+"""Runs the built server through a busy shift, its largest request, a long history and a crowd of
+slow reports.
 
 PIECES sets the length of that history.
 """
@@ -124,6 +125,20 @@ def long_history():
     assert len(timed("/pieces")["items"]) == 500
 
 
+def crowd_of_reports(path):
+    """An inspector works while 40 reports run, which a lock on their table makes slow."""
+    psql = ["psql", "-qAt", "-v", "ON_ERROR_STOP=1", os.environ["DATABASE_URL"]]
+    with ThreadPoolExecutor(41) as callers:
+        with subprocess.Popen(psql, stdin=subprocess.PIPE, stdout=subprocess.PIPE, text=True) as lock:
+            print("begin; lock table piece_check; select 'locked';", file=lock.stdin, flush=True)
+            assert lock.stdout.readline() == "locked\n"
+            reports = [callers.submit(call, "GET", f"{path}?lot=SHIFT") for _ in range(40)]
+            time.sleep(1)
+            callers.submit(add_piece, uuid.uuid4().hex.upper(), "CROWD").result(timeout=3)
+            assert not any(report.done() for report in reports)
+        assert all(report.result() == reports[0].result() for report in reports)
+
+
 with open("server.log", "w") as log:
     settings = {**os.environ, "ADMIN_TOKEN": TOKEN}
     server = subprocess.Popen([os.environ["PROGRAM"]], env=settings, stdout=log, stderr=log)
@@ -134,6 +149,7 @@ with open("server.log", "w") as log:
         busy_shift()
         largest_check()
         long_history()
+        crowd_of_reports("/reports/yield")
     finally:
         server.terminate()
         server.wait()
