@@ -149,7 +149,8 @@ with open("server.log", "w") as log:
         busy_shift()
         largest_check()
         long_history()
-        crowd_of_reports("/reports/yield")
+        for name in ["escapes", "causes", "yield"]:
+            crowd_of_reports(f"/reports/{name}")
     finally:
         server.terminate()
         server.wait()
