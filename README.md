@@ -109,4 +109,4 @@ The rules on the order of checks and on blame are checked as a row is added, so 
 - **That a withdrawn token saves nothing,** even by a request that had already signed in with it.
 - **That valid work is accepted,** and that generated runs of requests get no 500.
 
-test/factory.py runs the built server with 50,000 pieces. With a million, on four cores, the yield took about 7 s and the other reports under 2 s. A request has 30 s, so filter by date beyond a few million.
+test/factory.py runs the built server with 50,000 pieces, and has an inspector work while 40 slow reports run or wait. With a million, on four cores, the yield took about 7 s and the other reports under 2 s. A request has 30 s, so filter by date beyond a few million.

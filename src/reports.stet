@@ -1,10 +1,13 @@
 // The supervisors' reports. Postgres groups the rows that are alike, so a report's memory doesn't
 // grow with the number of pieces.
+import error
 import json { Json }
 import sql { Row }
 import server/db { Page, Tx }
 import server/http
+import server/marks
 import server/owned
+import server/slots
 import server/verbs { Verbs }
 import ./access { Credential, Supervisor }
 import ./escapes { Escapes }
@@ -13,9 +16,16 @@ import ./pieces { Filter }
 import ./yields { Yield }
 
 pub fn add_routes(edit router: http.Router<Credential>) {
-  router.query("GET /reports/yield", report_yield)
-  router.query("GET /reports/escapes", report_escapes)
-  router.query("GET /reports/causes", report_causes)
+  router.read("GET /reports/yield", report_yield)
+  router.read("GET /reports/escapes", report_escapes)
+  router.read("GET /reports/causes", report_causes)
+}
+
+// A report can keep its connection for seconds, so only four run at once, and inspectors get the
+// other connections.
+fn in_turn<R>(report: marks.Snapshot<Tx, R>) -> R {
+  slots.run_when_free("reports", () => 4, 20s, () => db.snapshot(report))
+    else fail error.unavailable("Too many reports are running.", code: "reports_busy")
 }
 
 // The lists run side by side, with an item for each check. A piece with no checks has neither.
@@ -27,9 +37,9 @@ fn HistoryRow.group(self) -> yields.Group {
   yields.Group { checks, pieces: @pieces }
 }
 
-fn report_yield(supervisor: Supervisor, edit tx: Tx, filter: Filter) -> Yield {
+fn report_yield(supervisor: Supervisor, filter: Filter) -> Yield {
   inspector = supervisor.as_inspector()
-  rows = tx.all<HistoryRow>("""
+  rows = in_turn(tx => tx.all<HistoryRow>("""
     select stations, verdicts, count(*) as pieces
     from (
       select array_agg(station) filter (where station is not null) as stations,
@@ -38,13 +48,13 @@ fn report_yield(supervisor: Supervisor, edit tx: Tx, filter: Filter) -> Yield {
       left join {access.checks(inspector)} on piece_check.piece_id = piece.id
       group by piece.id) as history
     group by stations, verdicts
-    """)
+    """))
   yields.of(rows.map(row => row.group()))
 }
 
-fn report_escapes(supervisor: Supervisor, edit tx: Tx, filter: Filter) -> Escapes {
+fn report_escapes(supervisor: Supervisor, filter: Filter) -> Escapes {
   inspector = supervisor.as_inspector()
-  escapes.of(tx.all<escapes.Group>("""
+  groups = in_turn(tx => tx.all<escapes.Group>("""
     select origin, station as caught_at, covered_by,
       count(*) as defects, sum(repair_cost)::bigint as cost
     from {access.defects(inspector)}
@@ -52,6 +62,7 @@ fn report_escapes(supervisor: Supervisor, edit tx: Tx, filter: Filter) -> Escape
     join {pieces.matching(inspector, filter)} on piece.id = piece_check.piece_id
     group by origin, station, covered_by
     """))
+  escapes.of(groups)
 }
 
 type Dimension = model | lot
@@ -71,7 +82,6 @@ data Cause is Json, Row {
 
 fn report_causes(
   supervisor: Supervisor,
-  edit tx: Tx,
   filter: Filter,
   split: Split,
   paging: owned.Wanted<500>,
@@ -87,9 +97,6 @@ fn report_causes(
     join {pieces.matching(inspector, filter)} on piece.id = piece_check.piece_id
     group by 1, 2, 3, 4
     """
-  tx.page<Cause>(
-    causes,
-    "cost desc, origin desc, defect_type desc, model desc, lot desc",
-    paging.page(),
-  )
+  order: sql.Order<Cause> = "cost desc, origin desc, defect_type desc, model desc, lot desc"
+  in_turn(tx => tx.page<Cause>(causes, order, paging.page()))
 }
