@@ -17,7 +17,7 @@ TOKEN = uuid.uuid4().hex
 PIECES = int(os.environ.get("PIECES", 50_000))
 
 
-def call(method, path, body=None, status=200):
+def send(method, path, body):
     connection = http.client.HTTPConnection("127.0.0.1", int(os.environ["PORT"]), timeout=60)
     headers = {
         "authorization": f"Bearer {TOKEN}",
@@ -28,7 +28,12 @@ def call(method, path, body=None, status=200):
     reply = connection.getresponse()
     text = reply.read()
     connection.close()
-    assert reply.status == status, (method, path, reply.status, text)
+    return reply.status, text
+
+
+def call(method, path, body=None, status=200):
+    got, text = send(method, path, body)
+    assert got == status, (method, path, got, text)
     return json.loads(text)
 
 
@@ -91,6 +96,18 @@ def largest_check():
     assert call("GET", "/reports/yield?lot=BIG")["failed"] == 1
 
 
+def endless_repairs():
+    """A faulty scanner sends one piece's largest check for as long as it's taken."""
+    add_piece("STUCK", "STUCK")
+    body = {"station": "drying", "defects": [crack(0)] * 1000}
+    taken = 0
+    while taken < 500 and send("POST", "/pieces/STUCK/checks", body)[0] == 201:
+        taken += 1
+    check("STUCK", "drying", [])
+    sizes = [len(each["defects"]) for each in timed("/pieces/STUCK")["checks"]]
+    assert taken >= 1 and sizes == [1000] * taken + [0]
+
+
 def long_history():
     """Finished pieces of one order, of which every fifth was repaired at finishing."""
     buyer = call("POST", "/accounts", {"name": "Buyer", "role": "buyer"}, 201)["id"]
@@ -148,6 +165,7 @@ with open("server.log", "w") as log:
         call("PUT", "/checklists/drying", {"defect_types": ["CRACK"]})
         busy_shift()
         largest_check()
+        endless_repairs()
         long_history()
         for name in ["escapes", "causes", "yield"]:
             crowd_of_reports(f"/reports/{name}")
