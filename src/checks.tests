@@ -47,6 +47,30 @@ test "a scrapped piece is checked no more" {
   })
 }
 
+test "a piece's repairs stop at 2,000 defects, and it can still be passed or scrapped" {
+  set_time_limit(3m)
+  is_scrapped = each(false, true)
+  with_piece(() => {
+    crack = fault("CRACK", :drying, 5)
+    for station in Station.all[..2] {
+      expect inspect("P1", station, List.filled(999, crack)).status() == 201
+      pass_at("P1", [station])
+    }
+
+    expect inspect("P1", :assembly, [crack, crack, crack]).text_at("code") == "too_many_defects"
+    expect inspect("P1", :assembly, [crack, crack]).status() == 201
+    expect inspect("P1", :assembly, [crack]).status() == 409
+
+    // Another piece has its own count.
+    _ = add_piece("P2")
+    expect inspect("P2", :drying, [crack]).status() == 201
+
+    expect inspect("P1", :assembly, if is_scrapped { [crack] } else { [] }, is_scrapped).status()
+      == 201
+    expect admin().get("/pieces/P1").int_at("checks.size") == 6
+  })
+}
+
 test "a check that's refused saves nothing" {
   with_piece(() => {
     good = fault("CRACK", :drying, 5)
