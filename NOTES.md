@@ -30,6 +30,7 @@
 - A cause is a type of defect together with its origin. Split by model or lot, causes still make one ranking, so filter to rank within one.
 - `from` and `to` pick pieces by the day that they were registered, in Vietnam's time, and include both ends. A report then covers all of those pieces' checks.
 - Each copy of the server runs four reports at a time. Another waits up to 20 s for its turn, and then gets 503.
+- A check for repair gets 409 if it would take its piece past 2,000 defects. The piece can still be passed or scrapped.
 - Costs are whole đồng, from 0 to a billion for each defect.
 - Serials, models, lots and defect types' codes have 1 to 64 of A-Z, 0-9, `-`, `_` and `.`, and begin with a letter or a digit. Names and references have 1 to 200 characters. A request's body has at most 64 KiB.
 - An order's id is a random number of up to 15 digits, so that it doesn't count other buyers' orders. Orders are listed oldest first, by `added_at`. Those from before that field have the time of the upgrade.

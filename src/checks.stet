@@ -64,6 +64,7 @@ fn record_check(
     "select station, verdict from {access.checks(inspector)} where piece_id = {piece.id}"
   )
   require_turn(earlier, new.station)
+  if verdict == :rework { require_room(inspector, edit tx, piece, new.defects.size) }
 
   attempt = earlier.count(check => check.station == new.station) + 1
   checklist = checklists.current(inspector, edit tx, new.station)
@@ -100,6 +101,16 @@ fn require_turn(earlier: [Check], station: Station) {
     else fail error.conflict("The piece is finished or scrapped.", code: "off_the_line")
   if station != next {
     fail error.conflict("The piece is at {next}.", code: "wrong_station")
+  }
+}
+
+// A piece's history is read whole and never shrinks, so it needs a bound. A pass or a scrapping
+// can't be repeated, so only repairs are held to it.
+const max_defects = 2000
+
+fn require_room(inspector: Inspector, edit tx: Tx, piece: Piece, added: Size) {
+  if defects_of(inspector, edit tx, piece).size + added > max_defects {
+    fail error.conflict("The piece has too many defects to be repaired.", code: "too_many_defects")
   }
 }
 
