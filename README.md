@@ -87,7 +87,7 @@ These hold of the functions that decide and add up, for any checks and defects t
 - A station is blamed for a defect exactly when it passed the piece with that type on its checklist, is at or after the origin, and is before the station that caught it. The others that got past it are its `not_on_checklist`.
 - A piece's next station never skips one, and it has one until it's finished or scrapped.
 
-It's also proved that every route but the health check asks for a sign-in, and that src/orders has just its three routes. The compiler lets no other module's route take a caller who may be a buyer.
+It's also proved that every route but the health check asks for a sign-in, and that `orders.add_routes` adds none but its three. The compiler lets no other module's route take the library's plain `SignedIn`, which a buyer is. That the program's own kinds of caller turn buyers away is only tested.
 
 The proofs stop at those functions. They don't cover the SQL that picks and groups their rows, the JSON that's sent, or the library's test of a caller's token and role.
 

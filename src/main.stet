@@ -18,12 +18,12 @@ import ./pieces
 import ./orders
 import ./checklists
 
-fn add_routes(edit router: http.Router<Credential>) {
-  // Nobody gets more than the health check without signing in.
-  claim before http.Router.adds(_, route, _) {
-    route.entry is :credential | :staff or route.text == "GET /healthz"
-  }
+// Nobody gets more than the health check without signing in.
+claim before http.Router.adds(_, route, _) {
+  route.entry is :credential | :staff or route.text == "GET /healthz"
+}
 
+fn add_routes(edit router: http.Router<Credential>) {
   accounts.add_routes(edit router)
   checklists.add_routes(edit router)
   orders.add_routes(edit router)

@@ -12,8 +12,8 @@ import ./access { Credential, FinalInspection, Orders, Role, Supervisor }
 import ./names { Name }
 
 pub fn add_routes(edit router: http.Router<Credential>) {
-  // package.stet lets no other module's routes take a buyer. One that's added here needs a scene in
-  // privacy.tests.
+  // package.stet lets no other module's routes take a plain `SignedIn`, who may be a buyer. One
+  // that's added here needs a scene in privacy.tests.
   claim before http.Router.adds(_, route, _) {
     route.text == "POST /orders"
       or route.text == "GET /orders"
