@@ -1,6 +1,6 @@
 #!/usr/bin/env python3
-"""Runs the built server through a busy shift, its largest request, a long history and a crowd of
-slow reports.
+"""Runs the built server through a busy shift, a stolen token, its largest request, endless repairs,
+a long history and a crowd of slow reports.
 
 PIECES sets the length of that history.
 """
@@ -17,10 +17,10 @@ TOKEN = uuid.uuid4().hex
 PIECES = int(os.environ.get("PIECES", 50_000))
 
 
-def send(method, path, body):
+def send(method, path, body=None, token=TOKEN):
     connection = http.client.HTTPConnection("127.0.0.1", int(os.environ["PORT"]), timeout=60)
     headers = {
-        "authorization": f"Bearer {TOKEN}",
+        "authorization": f"Bearer {token}",
         "content-type": "application/json",
         "idempotency-key": uuid.uuid4().hex,
     }
@@ -84,6 +84,27 @@ def busy_shift():
     assert (report["first_pass"], report["failed"], report["percent"]) == (150, 50, 75), report
     drying = call("GET", "/reports/escapes?lot=SHIFT")["stations"][0]
     assert drying["caused"] == {"defects": 100, "cost": 75_000} and drying["missed"] == 100, drying
+
+
+def revoke_a_thief():
+    """A stolen admin's token keeps replacing itself, while its account is revoked."""
+    def keep_replacing(path, token):
+        for _ in range(30):
+            status, text = send("POST", path, token=token)
+            if status != 201:
+                assert status == 401, (status, text)
+                break
+            token = json.loads(text)["token"]
+        return token
+
+    for _ in range(60):
+        account = call("POST", "/accounts", {"name": "Kim", "role": "admin"}, 201)
+        path = f"/accounts/{account['id']}/token"
+        with ThreadPoolExecutor(1) as thief:
+            last = thief.submit(keep_replacing, path, account["token"])
+            time.sleep(0.01)
+            assert send("DELETE", path)[0] == 204
+        assert send("GET", "/accounts", token=last.result())[0] == 401
 
 
 def largest_check():
@@ -164,6 +185,7 @@ with open("server.log", "w") as log:
         call("POST", "/defect-types", {"code": "CRACK", "name": "Nứt đầu gỗ"}, 201)
         call("PUT", "/checklists/drying", {"defect_types": ["CRACK"]})
         busy_shift()
+        revoke_a_thief()
         largest_check()
         endless_repairs()
         long_history()
