@@ -1,6 +1,6 @@
 #!/usr/bin/env python3
-"""Runs the built server through a busy shift, a stolen token, its largest request, endless repairs,
-a long history and a crowd of slow reports.
+"""Runs the built server through a busy shift, a crowd at one piece, a stolen token, its largest
+request, endless repairs, a long history and a crowd of slow reports.
 
 PIECES sets the length of that history.
 """
@@ -11,6 +11,7 @@ import subprocess
 import time
 import uuid
 from concurrent.futures import ThreadPoolExecutor
+from datetime import datetime
 
 STATIONS = ["drying", "machining", "assembly", "finishing"]
 TOKEN = uuid.uuid4().hex
@@ -84,6 +85,20 @@ def busy_shift():
     assert (report["first_pass"], report["failed"], report["percent"]) == (150, 50, 75), report
     drying = call("GET", "/reports/escapes?lot=SHIFT")["stations"][0]
     assert drying["caused"] == {"defects": 100, "cost": 75_000} and drying["missed"] == 100, drying
+
+
+def assert_in_time_order(records, field):
+    times = [datetime.fromisoformat(record[field]) for record in records]
+    assert len(times) == 300 and times == sorted(times), field
+
+
+def crowd_at_one_piece():
+    """Requests that overlap wait for each other, and their times have to be in that order too."""
+    add_piece("SHARED", "SHARED")
+    with ThreadPoolExecutor(16) as staff:
+        list(staff.map(lambda _: check("SHARED", "drying", [crack(0)]), range(300)))
+        checks = call("GET", "/pieces/SHARED")["checks"]
+        assert_in_time_order(checks, "checked_at")
 
 
 def revoke_a_thief():
@@ -185,6 +200,7 @@ with open("server.log", "w") as log:
         call("POST", "/defect-types", {"code": "CRACK", "name": "Nứt đầu gỗ"}, 201)
         call("PUT", "/checklists/drying", {"defect_types": ["CRACK"]})
         busy_shift()
+        crowd_at_one_piece()
         revoke_a_thief()
         largest_check()
         endless_repairs()
