@@ -98,7 +98,11 @@ def crowd_at_one_piece():
     with ThreadPoolExecutor(16) as staff:
         list(staff.map(lambda _: check("SHARED", "drying", [crack(0)]), range(300)))
         checks = call("GET", "/pieces/SHARED")["checks"]
-        assert_in_time_order(checks, "checked_at")
+        path = f"/defects/{checks[0]['defects'][0]['id']}"
+        list(staff.map(lambda cost: call("PATCH", path, {"repair_cost": cost}), range(1, 301)))
+
+    assert_in_time_order(call("GET", f"{path}/corrections")["items"], "corrected_at")
+    assert_in_time_order(checks, "checked_at")
 
 
 def revoke_a_thief():
