@@ -231,5 +231,15 @@ pub Migrations is db.Schema {
           check (id <> 1 or token_hash is null)
         """,
     ),
+
+    // now() is when the transaction began, which is before it waited for its piece or its defect.
+    db.step(
+      "time_check_when_saved",
+      "alter table piece_check alter checked_at set default clock_timestamp()",
+    ),
+    db.step(
+      "time_correction_when_saved",
+      "alter table correction alter corrected_at set default clock_timestamp()",
+    ),
   ]
 }
