@@ -4,7 +4,7 @@ import server/scenarios
 import server/test_db
 import ./scenes {
   add_defect_type, add_person, add_piece, admin, check_body, fault, inspect, pass_at, server_keys,
-  set_checklist, with_new_key, with_server,
+  set_checklist, with_new_key, with_server, with_token,
 }
 
 with scenarios
@@ -142,5 +142,18 @@ test "a retry doesn't charge a repair twice, whatever went wrong the first time"
     _ = simulate(() => client.post("/pieces/P1/checks", body))
     expect client.post("/pieces/P1/checks", body).status() == 201
     expect test_db.rows("select count(*), sum(repair_cost) from defect") == [["1", "5"]]
+  })
+}
+
+test "a retry under the account's new token doesn't charge a repair twice" {
+  with_piece(() => {
+    mai = add_person("mai", :inspector)
+    body = check_body(:drying, [fault("CRACK", :drying, 5)])
+    first = mai.client.with_header("idempotency-key", "k").post("/pieces/P1/checks", body)
+
+    renewed = with_token("mai", admin().post("/accounts/{mai.id}/token", "").text_at("token"))
+    retry = renewed.with_header("idempotency-key", "k").post("/pieces/P1/checks", body)
+    expect retry.status() == 201 and retry.body == first.body
+    expect test_db.rows("select count(*) from defect") == [["1"]]
   })
 }
