@@ -7,7 +7,9 @@
 - **What is a "final inspection"?** Here it's every check at finishing, failed ones included, with the names of the defects found. So a buyer can tell that a piece was repaired at finishing, but learns nothing of earlier checks, costs, causes, lots or inspectors.
 - **Should the oldest orders get new ids?** Those from before `added_at` keep the small ids that a counter gave them, so their buyers can tell from the gaps how many orders others had then. New ids would end that, and break any link or record that has the old ones.
 - **Is a repair that didn't hold a new defect?** Here every defect that a check lists is its own, with its own cost and blame, since a second crack looks just like the first. To add to the cost of one that's already recorded, a supervisor corrects it.
-- **Can a piece be scrapped?** The spec only speaks of repairs. Here it can, and it's a failed piece. The loss is entered as its defects' repair cost.
+- **Can a piece be scrapped?** The spec only speaks of repairs. Here it can, and it's a failed piece. The loss is entered as its defects' repair cost. A scrapping has to list a defect, so one that couldn't be repaired is counted and blamed a second time. The alternative is to let a piece that's awaiting repair be scrapped with none.
+- **Should a filter that's misspelled or empty be refused?** Here it's ignored, so `?lott=L7` or `?lot=` reports on the whole factory. Refusing it would also refuse a form's blank fields.
+- **Are two spellings of an order's reference one order?** Here they're compared byte for byte, so `PO-1`, `po-1` and `PO-1 ` are three.
 
 ## Rules that must always hold
 

@@ -59,7 +59,7 @@ The roles are buyer, inspector, supervisor and admin, and each may also do what 
 | `GET /defects/:id/corrections`, `GET /accounts` | supervisor | |
 | `POST /accounts` | admin | `name`, `role`. The reply has the account's bearer token |
 | `POST` or `DELETE /accounts/:id/token` | admin | Replaces or revokes that token |
-| `GET /healthz` | anyone | |
+| `GET /healthz` | anyone | It doesn't ask the database |
 
 The filters are `model`, `lot`, `order_id`, and the dates `from` and `to`. A list has up to 500 `items`, or `limit` of them, and passing its `next` as `after` gets the next page.
 
@@ -99,14 +99,14 @@ The proofs stop at those functions. They don't cover the SQL that picks and grou
 - The stations that a defect can be blamed on are exactly the earlier ones that passed the piece with its type on their checklist.
 - A defect keeps its type and its check, and its origin and cost only change as its latest correction says.
 
-The rules on the order of checks and on blame are checked as a row is added, so they weren't run on rows from before their migrations. None of these stops the database's owner from truncating a table or dropping a rule.
+The rules on the order of checks and on blame are checked as a row is added, so they weren't run on rows from before their migrations. Truncating those tables is refused too, but nothing stops the database's owner from dropping a rule.
 
 ### Only tested
 
 - **The SQL behind the reports, and the ranking of causes.** Generated work passes, repairs, scraps and moves pieces, changes checklists and corrects defects. Every figure of the three reports is then compared with a plain model, under each filter and each split.
 - **What a buyer sees.** src/privacy.tests plays three scenes with and without a secret: what happened before finishing, a defect's cost and origin, and another buyer's order. A buyer's replies from every route have to be the same, byte for byte. A fourth looks for any number that's from a counter. The model also gives each buyer's whole list of final inspections. Nothing compares how long a reply takes.
-- **Which role may call each route,** simultaneous checks and corrections, and that a retry isn't charged twice.
+- **Which role may call each route,** simultaneous checks and corrections and the order of their times, and that a retry isn't charged twice.
 - **That a withdrawn token saves nothing,** even by a request that had already signed in with it.
 - **That valid work is accepted,** and that generated runs of requests get no 500.
 
-test/factory.py runs the built server with 50,000 pieces, and has an inspector work while 40 slow reports run or wait. With a million, on four cores, the yield took about 7 s and the other reports under 2 s. A request has 30 s, so filter by date beyond a few million.
+test/factory.py runs the built server with 50,000 pieces, and has an inspector work while 40 slow reports run or wait. With a million pieces, on four cores, the yield took about 7 s and the other reports under 2 s. A request has 30 s, so filter by date beyond a few million.
