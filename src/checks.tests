@@ -47,6 +47,70 @@ test "a scrapped piece is checked no more" {
   })
 }
 
+test "a piece that couldn't be repaired is scrapped, and its crack counts once" {
+  with_server(() => {
+    _ = add_defect_type("CRACK")
+    _ = set_checklist(:drying, ["CRACK"])
+    _ = add_piece("A", lot: "L7")
+    pass_at("A", [:drying])
+    crack_id = inspect("A", :machining, [fault("CRACK", :drying, 85_000)]).int_at("defects.0.id")
+
+    (client, body) = (with_new_key(admin()), check_body(:machining, [], scrapped: true))
+    scrapping = client.post("/pieces/A/checks", body)
+    expect scrapping.status() == 201 and scrapping.int_at("attempt") == 2
+    expect scrapping.text_at("verdict") == "scrapped" and scrapping.json_at("defects") == "[]"
+    retry = client.post("/pieces/A/checks", body)
+    expect retry.status() == 201 and retry.body == scrapping.body
+
+    history = admin().get("/pieces/A")
+    expect history.text_at("outcome") == "failed" and history.json_at("next_station") == "null"
+    expect_one_crack(85_000)
+    report = admin().get("/reports/yield?lot=L7")
+    expect ["pieces", "failed", "pending", "stations.1.failed"].map(path => report.int_at(path))
+      == [1, 1, 0, 1]
+
+    passing = inspect("A", :machining)
+    expect passing.status() == 409 and passing.text_at("code") == "off_the_line"
+    expect admin().patch("/defects/{crack_id}", `{"repair_cost":485000}`).status() == 200
+    expect_one_crack(485_000)
+  })
+}
+
+fn expect_one_crack(cost: Int) {
+  escapes = admin().get("/reports/escapes?lot=L7")
+  expect escapes.int_at("stations.0.caused.defects") == 1
+  expect escapes.int_at("stations.0.caused.cost") == cost
+  expect escapes.int_at("stations.0.missed") == 1
+
+  causes = admin().get("/reports/causes?lot=L7")
+  expect ["items.size", "items.0.defects", "items.0.pieces"].map(path => causes.int_at(path))
+    == [1, 1, 1]
+}
+
+test "any other scrapping with no defect is refused, and saves nothing" {
+  with_piece(() => {
+    crack = fault("CRACK", :drying, 5)
+    expect_no_defect(:drying)
+
+    _ = inspect("P1", :drying, [crack])
+    pass_at("P1", [:drying])
+    for station in Station.all { expect_no_defect(station) }
+
+    _ = inspect("P1", :machining, [crack])
+    for station in [Station.drying, :assembly, :finishing] { expect_no_defect(station) }
+
+    expect inspect("P1", :machining, scrapped: true).status() == 201
+    expect_no_defect(:machining)
+  })
+}
+
+fn expect_no_defect(station: Station) {
+  history = admin().get("/pieces/P1").body
+  refusal = inspect("P1", station, scrapped: true)
+  expect refusal.status() == 400 and refusal.text_at("code") == "no_defect"
+  expect admin().get("/pieces/P1").body == history
+}
+
 test "a piece's repairs stop at 2,000 defects, and it can still be passed or scrapped" {
   set_time_limit(3m)
   is_scrapped = each(false, true)
@@ -117,6 +181,22 @@ test "when inspectors pass or scrap a piece at once, only one of them is recorde
 
     expect statuses.sorted() == [201, 409, 409]
     expect admin().get("/pieces/P1").int_at("checks.size") == 1
+  })
+}
+
+test "when a piece that awaits repair is passed and scrapped at once, only one is recorded" {
+  with_piece(() => {
+    _ = inspect("P1", :drying, [fault("CRACK", :drying, 5)])
+    clients = ["mai", "nam"].map(name => with_new_key(add_person(name, :inspector).client))
+    bodies = [check_body(:drying, []), check_body(:drying, [], scrapped: true)]
+    statuses = simulate(only: [], () => {
+      tasks.map_index(2, i => clients[i].post("/pieces/P1/checks", bodies[i]).status())
+    })
+
+    history = admin().get("/pieces/P1")
+    expect history.int_at("checks.size") == 2
+    expect statuses
+      == if history.text_at("checks.1.verdict") == "passed" { [201, 400] } else { [409, 201] }
   })
 }
 

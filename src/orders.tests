@@ -101,3 +101,23 @@ test "a buyer sees their order's checks at finishing, with no costs, causes or e
     expect bo.client.get("/orders/{bos}/final-inspections").int_at("items.size") == 3
   })
 }
+
+test "a buyer sees that a piece was scrapped after a repair, and sees its defect once" {
+  with_server(() => {
+    ann = add_person("ann", :buyer)
+    order_id = scenes.add_order(ann, "PO-1").int_at("id")
+    _ = admin().post("/defect-types", `{"code":"CRACK","name":"Crack"}`)
+    _ = add_piece("D", order_id: order_id)
+    pass_at("D", [:drying, :machining, :assembly])
+    _ = inspect("D", :finishing, [fault("CRACK", :drying, 5)])
+    expect inspect("D", :finishing, scrapped: true).status() == 201
+
+    seen = ann.client.get("/orders/{order_id}/final-inspections")
+    expect seen.int_at("items.size") == 2
+    for i, (verdict, defects) in [("rework", `["Crack"]`), ("scrapped", "[]")] {
+      expect seen.int_at("items.{i}.attempt") == i + 1
+      expect seen.text_at("items.{i}.verdict") == verdict
+      expect seen.json_at("items.{i}.defects") == defects
+    }
+  })
+}
