@@ -34,6 +34,9 @@ type Action =
   | pass_through(PieceNumber, Place)
   | reject(PieceNumber, Flaws)
   | scrap(PieceNumber, Flaws)
+  // Sends a piece for repair, and then scraps it with no new defect.
+  | fail_to_repair(PieceNumber, Flaws)
+  | try_to_give_up(PieceNumber, Place)
   | toggle_checklist(Place, TypeNumber)
   | try_to_pass(PieceNumber, Place)
   // Picks one of the defects so far, and gives it an origin and a cost.
@@ -62,6 +65,7 @@ data ModelPiece {
   day: Int,
   at: Int = 0,
   is_scrapped: Bool = false,
+  awaits_repair: Bool = false,
   defects: List<ModelDefect> = [],
   looked_for: Set<(Int, Int)> = Set(),  // Each station that passed it, with each type on its list.
   final_inspections: List<FinalInspection> = [],
@@ -88,13 +92,14 @@ fn Model.check(edit self, number: Int, flaws: [Flaw], scraps: Bool) {
   reply = inspect("P{number}", Station.all[min(piece.at, 3)], faults, scraps)
   status = reply.status()
   is_too_late = flaws.any(flaw => flaw.origin > piece.at)
-  expect status
-    == if is_too_late { 400 } else if piece.is_scrapped or piece.at == 4 { 409 } else { 201 }
+  has_no_cause = scraps and flaws.is_empty() and not piece.awaits_repair
+  is_off_line = piece.is_scrapped or piece.at == 4
+  expect status == if is_too_late or has_no_cause { 400 } else if is_off_line { 409 } else { 201 }
   if status != 201 { return }
 
   if piece.at == 3 {
     piece.final_inspections.push(FinalInspection {
-      verdict: if flaws.is_empty() { "passed" } else if scraps { "scrapped" } else { "rework" },
+      verdict: if scraps { "scrapped" } else if flaws.is_empty() { "passed" } else { "rework" },
       checked_at: reply.text_at("checked_at"),
       kinds: flaws.map(flaw => Int(flaw.kind)),
     })
@@ -111,7 +116,8 @@ fn Model.check(edit self, number: Int, flaws: [Flaw], scraps: Bool) {
   }
 
   piece.is_scrapped = scraps
-  if flaws.is_empty() {
+  piece.awaits_repair = not scraps and not flaws.is_empty()
+  if not scraps and flaws.is_empty() {
     for (place, kind) in @checklists {
       if place == piece.at { piece.looked_for.add((place, kind)) }
     }
@@ -153,6 +159,15 @@ fn Model.act(edit self, action: Action) {
     :pass_through(number, more) => for _ in 0..=more { @check(number, [], false) }
     :reject(number, flaws) => @check(number, flaws.list(), false)
     :scrap(number, flaws) => @check(number, flaws.list(), true)
+    :fail_to_repair(number, flaws) => {
+      @check(number, flaws.list(), false)
+      @check(number, [], true)
+    }
+    :try_to_give_up(number, place) => if place == @pieces[number].at {
+      @check(number, [], true)
+    } else {
+      expect inspect("P{number}", Station.all[place], scrapped: true).status() == 400
+    }
     :toggle_checklist(place, kind) => {
       if @checklists.has((place, kind)) {
         _ = @checklists.swap_remove((place, kind))
@@ -380,6 +395,9 @@ fn Model.compare_all(self, combined: Filter) {
   ]
   for filter in filters { @compare_reports(filter) }
   for order in 0..2 { @compare_final_inspections(order) }
+
+  // Whatever the model let through, every scrapped piece has a defect to charge.
+  expect @pieces.all(piece => not piece.is_scrapped or not piece.defects.is_empty())
 }
 
 test "the reports agree with a plain model" (starts: [Start; 3], actions: Actions, filter: Filter) {
@@ -391,7 +409,8 @@ fn flaws_of(kind: TypeNumber, origin: Place, cost: u16, second: Flaw? = none) ->
   Flaws { first: Flaw { kind, origin, cost }, second }
 }
 
-// Generated work is often short, and a quick run tries little of it. This has every kind of action.
+// Generated work is often short, and a quick run tries little of it. These two have every kind of
+// action between them.
 test "the reports agree with the model after a busy week" {
   starts = [
     Start { labels: Labels { model: 0, lot: 0, order: 0 }, is_a_day_later: false, stations: 3 },
@@ -416,4 +435,23 @@ test "the reports agree with the model after a busy week" {
   ]
   with_server(() => work(starts, actions)
     .compare_all(Filter { model: 0, order: 0, from: 0, to: 1 }))
+}
+
+test "the reports agree with the model after repairs that didn't work" {
+  labels = Labels { model: 0, lot: 1, order: 0 }
+  start = Start { labels, is_a_day_later: false, stations: each(0..4) }
+  actions: List<Action> = [
+    :fail_to_repair(0, flaws_of(0, 0, 900, Flaw { kind: 1, origin: 0, cost: 40 })),
+    :try_to_give_up(0, start.stations),
+    :correct(0, none, 5000),
+    :try_to_give_up(1, start.stations),
+    :reject(1, flaws_of(0, 0, 300)),
+    :try_to_give_up(1, 3 - start.stations),
+    :fail_to_repair(1, flaws_of(0, 0, 70)),
+    :reject(2, flaws_of(1, 0, 20)),
+    :pass_through(2, 0),
+    :try_to_give_up(2, start.stations),
+    :try_to_give_up(2, 3),
+  ]
+  with_server(() => work([start, start, start], actions).compare_all(Filter { lot: 0 }))
 }
