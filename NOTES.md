@@ -7,7 +7,6 @@
 - **What is a "final inspection"?** Here it's every check at finishing, failed ones included, with the names of the defects found. So a buyer can tell that a piece was repaired at finishing, but learns nothing of earlier checks, costs, causes, lots or inspectors.
 - **Should the oldest orders get new ids?** Those from before `added_at` keep the small ids that a counter gave them, so their buyers can tell from the gaps how many orders others had then. New ids would end that, and break any link or record that has the old ones.
 - **Is a repair that didn't hold a new defect?** Here every defect that a check lists is its own, with its own cost and blame, since a second crack looks just like the first. To add to the cost of one that's already recorded, a supervisor corrects it.
-- **Can a piece be scrapped?** The spec only speaks of repairs. Here it can, and it's a failed piece. The loss is entered as its defects' repair cost. A scrapping has to list a defect, so one that couldn't be repaired is counted and blamed a second time. The alternative is to let a piece that's awaiting repair be scrapped with none.
 - **Should a filter that's misspelled or empty be refused?** Here it's ignored, so `?lott=L7` or `?lot=` reports on the whole factory. Refusing it would also refuse a form's blank fields.
 - **Are two spellings of an order's reference one order?** Here they're compared byte for byte, so `PO-1`, `po-1` and `PO-1 ` are three.
 
@@ -20,10 +19,13 @@
 5. A buyer sees the final inspections of their own orders, and nothing else.
 6. No piece skips a station, and a recorded check is never lost or undone.
 7. Once a token has been revoked or replaced, nothing more is saved with it.
+8. Every scrapped piece has at least one recorded defect, and is one failed piece.
 
 ## Other rules
 
 - A piece is repaired where its defect was caught, and that station checks it again. It never goes back up the line.
+- A piece is awaiting repair when its latest check sent it for repair. The station that made that check may scrap it with an empty `defects`, which adds no defect, cost or blame. Any other scrapping with no defect gets 400 `no_defect`, even at the wrong station or off the line.
+- A scrapped piece's loss is entered as its defects' repair cost. For a defect that's already recorded, a supervisor corrects that cost.
 - The inspector names each defect's origin, which can't be after the station that caught it. A station may report a defect that isn't on its checklist.
 - A station has one checklist for all models, which starts empty. Blame goes by the one that it had when it passed the piece, so a later change alters no report.
 - A check can't be withdrawn, even if it was made by mistake. A supervisor can correct a defect's origin and cost, and the piece stays failed.

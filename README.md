@@ -47,7 +47,7 @@ The roles are buyer, inspector, supervisor and admin, and each may also do what 
 | `POST /pieces` | inspector | `serial`, `model`, `lot`, and optionally `order_id` |
 | `GET /pieces` | inspector | Filters |
 | `GET /pieces/:serial` | inspector | |
-| `POST /pieces/:serial/checks` | inspector | `station`, `defects`, and optionally `scrapped`. It needs an `Idempotency-Key` header, which a retry has to repeat |
+| `POST /pieces/:serial/checks` | inspector | `station`, `defects`, and optionally `scrapped`. To scrap a piece whose repair didn't work, leave `defects` empty. It needs an `Idempotency-Key` header, which a retry has to repeat |
 | `GET /defect-types`, `GET /checklists/:station` | inspector | |
 | `GET /reports/yield`, `GET /reports/escapes` | supervisor | Filters |
 | `GET /reports/causes` | supervisor | Filters, and optionally `by=model`, `by=lot` or both |
@@ -80,6 +80,7 @@ The escapes report has a row for each station:
 These hold of the functions that decide and add up, for any checks and defects that they're given:
 
 - A check passes only if it found no defect. A piece is a first-time pass exactly when all four stations passed it and none of its checks failed.
+- A scrapping with no defect is taken exactly when the piece's latest check is that station's, and sent it for repair. So it never fails a piece, or adds a failure to a station, that wasn't failed already. Reading a piece's checks in order is only tested.
 - A piece with any number of failed checks is one failed piece, and every piece is counted once. The yield shows 100% only if no piece failed.
 - A station's own yield counts exactly the pieces that it passed at once, and those that it failed. It never has more failures than the whole line, or fewer first-time passes.
 - Each station is charged exactly the defects that began there and their cost, and the four charges add up to the total. Each cell of the table has the count and the cost for its origin and its column.
@@ -95,7 +96,8 @@ The proofs stop at those functions. They don't cover the SQL that picks and grou
 
 - A piece's check needs a pass at the station before, and a second attempt needs a first that sent it for repair. So no piece skips a station, or is checked where it has already passed, or after it's scrapped.
 - A check, a checklist or a correction isn't changed, and a check, a defect or a correction isn't deleted.
-- A check passed exactly if it has no defects, and no defect begins after it's caught.
+- A pass has no defects, and a check for repair has at least one. So does a scrapping, unless it follows that station's check for repair. So every scrapped piece has a defect.
+- No defect begins after it's caught.
 - The stations that a defect can be blamed on are exactly the earlier ones that passed the piece with its type on their checklist.
 - A defect keeps its type and its check, and its origin and cost only change as its latest correction says.
 
@@ -103,7 +105,7 @@ The rules on the order of checks and on blame are checked as a row is added, so 
 
 ### Only tested
 
-- **The SQL behind the reports, and the ranking of causes.** Generated work passes, repairs, scraps and moves pieces, changes checklists and corrects defects. Every figure of the three reports is then compared with a plain model, under each filter and each split.
+- **The SQL behind the reports, and the ranking of causes.** Generated work passes, repairs and moves pieces, scraps them with and without new defects, changes checklists and corrects defects. Every figure of the three reports is then compared with a plain model, under each filter and each split.
 - **What a buyer sees.** src/privacy.tests plays three scenes with and without a secret: what happened before finishing, a defect's cost and origin, and another buyer's order. A buyer's replies from every route have to be the same, byte for byte. A fourth looks for any number that's from a counter. The model also gives each buyer's whole list of final inspections. Nothing compares how long a reply takes.
 - **Which role may call each route,** simultaneous checks and corrections and the order of their times, and that a retry isn't charged twice.
 - **That a withdrawn token saves nothing,** even by a request that had already signed in with it.

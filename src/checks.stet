@@ -55,14 +55,14 @@ fn record_check(
   new: NewCheck,
 ) -> Created<CheckView> {
   piece = pieces.lock(inspector, edit tx, serial)
-  verdict = line.verdict_for(new.defects.size, new.scrapped)
+  earlier = tx.all<Check>(
+    "select station, verdict from {access.checks(inspector)} where piece_id = {piece.id} order by id"
+  )
+  verdict = line.verdict_for(earlier, new.station, new.defects.size, new.scrapped)
     else fail error.bad_request("A scrapped piece needs a defect.", code: "no_defect")
   for defect in new.defects { require_origin(defect.origin, new.station) }
   checklists.require_known(inspector, edit tx, new.defects.map(defect => Text(defect.defect_type)))
 
-  earlier = tx.all<Check>(
-    "select station, verdict from {access.checks(inspector)} where piece_id = {piece.id}"
-  )
   require_turn(earlier, new.station)
   if verdict == :rework { require_room(inspector, edit tx, piece, new.defects.size) }
 

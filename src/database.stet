@@ -241,5 +241,17 @@ pub Migrations is db.Schema {
       "time_correction_when_saved",
       "alter table correction alter corrected_at set default clock_timestamp()",
     ),
+
+    // This takes the place of passed_means_no_defect. A scrapping after the first attempt needs no
+    // defect of its own: by recheck_follows_rework it follows a check for repair, which has one.
+    db_rules.always(
+      "verdict_agrees_with_defects",
+      "piece_check",
+      """
+        (verdict = 'scrapped' and attempt > 1)
+          or (verdict = 'passed') = (not exists (select 1 from defect where check_id = piece_check.id))
+        """,
+    ),
+    db_rules.drop("passed_means_no_defect"),
   ]
 }

@@ -4,6 +4,7 @@ import sql
 import server/scenarios
 import server/test_db
 import ./line { Check, Station, Verdict }
+import ./main
 import ./scenes {
   add_defect_type, add_piece, admin, fault, inspect, pass_at, server_keys, set_checklist,
   with_server,
@@ -43,7 +44,7 @@ test "the database itself refuses to undo a check, or to let one disagree with i
     expect breaks("defect_begins_before_it_is_caught", "update defect set origin = 'assembly'")
     expect breaks("checklist_is_final", "update checklist set defect_types = array['CRACK']")
     expect breaks(
-      "passed_means_no_defect",
+      "verdict_agrees_with_defects",
       """
         insert into defect (check_id, defect_type, origin, repair_cost, covered_by)
         select id, 'CRACK', 'drying', 5, array[]::text[] from piece_check where verdict = 'passed'
@@ -110,6 +111,67 @@ fn expect_all_refused(except: (Station, Int)?) {
       for verdict in Verdict.all { expect not saves_check(station, attempt, verdict) }
     }
   }
+}
+
+fn saves_without_defect(station: Station, attempt: Int, verdict: Verdict) -> Bool {
+  refusal_of("""
+    insert into piece_check (piece_id, station, attempt, verdict, checklist_id, inspector_id)
+    select piece.id, station, {attempt}, {verdict}, checklist.id, 1 from piece, checklist
+    where serial = 'P1' and station = {station}
+    """)
+    is none
+}
+
+test "the database fails a piece with no defect only by scrapping it where it awaits repair" {
+  with_piece(() => {
+    crack = fault("CRACK", :drying, 5)
+    _ = add_piece("P2")
+    _ = inspect("P2", :drying, [crack])
+    expect_no_bare_failure(except: none)
+
+    _ = inspect("P1", :drying, [crack])
+    pass_at("P1", [:drying])
+    expect_no_bare_failure(except: none)
+
+    _ = inspect("P1", :machining, [crack])
+    expect_no_bare_failure(except: (:machining, 2, :scrapped))
+    expect saves_without_defect(:machining, 2, :scrapped)
+    expect_no_bare_failure(except: none)
+  })
+}
+
+fn expect_no_bare_failure(except: (Station, Int, Verdict)?) {
+  for station in Station.all {
+    for attempt in 1..=3 {
+      for verdict in [Verdict.rework, :scrapped] {
+        if except == some((station, attempt, verdict)) { continue }
+        expect not saves_without_defect(station, attempt, verdict)
+      }
+    }
+  }
+}
+
+test "checks from before the upgrade stay as they are, and a waiting piece can be scrapped" {
+  inserts: List<Sql> = [
+    "insert into defect_type (code, name) values ('CRACK', 'Crack')",
+    "insert into piece (serial, model, lot) values ('P1', 'CHAIR', 'L1'), ('P2', 'CHAIR', 'L1')",
+    """
+      with added as (
+        insert into piece_check (piece_id, station, attempt, verdict, checklist_id, inspector_id)
+        values (1, 'drying', 1, 'rework', 1, 1), (1, 'drying', 2, 'scrapped', 1, 1),
+          (2, 'drying', 1, 'rework', 1, 1)
+        returning id)
+      insert into defect (check_id, defect_type, origin, repair_cost, covered_by)
+      select id, 'CRACK', 'drying', 5, array[]::text[] from added
+      """,
+  ]
+  before_bare_scrapping = Migrations.steps[..28]
+  test_db.run(main.main, before_bare_scrapping, inserts: inserts, () => {
+    expect inspect("P2", :drying, scrapped: true).status() == 201
+    expect admin().get("/pieces/P1").int_at("checks.1.defects.size") == 1
+    expect admin().get("/reports/escapes").json_at("total") == `{"defects":3,"cost":15}`
+    expect admin().get("/reports/yield").int_at("failed") == 2
+  })
 }
 
 test "the database takes a defect only with the stations whose checklists covered it" {

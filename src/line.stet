@@ -16,17 +16,34 @@ pub Verdict is Row
 
 pub data Check is Row { station: Station, verdict: Verdict }
 
-// Returns none for a piece that's scrapped with no defect, since its loss would have no cause.
-pub fn verdict_for(defect_count: Size, is_scrapped: Bool) -> Verdict? {
+spec fn awaits_repair_at(checks: [Check], station: Station) -> Bool {
+  checks.last() is some(latest) and latest.station == station and latest.verdict == :rework
+}
+
+// Returns none for a scrapping whose loss would have no cause: it lists no defect, and the station
+// hasn't just sent the piece for repair. `earlier` has the piece's checks, oldest first.
+pub fn verdict_for(
+  earlier: [Check],
+  station: Station,
+  defect_count: Size,
+  is_scrapped: Bool,
+) -> Verdict? {
   claim (result == some(:passed)) == (defect_count == 0 and not is_scrapped)
   claim (result == some(:rework)) == (defect_count > 0 and not is_scrapped)
-  claim (result == some(:scrapped)) == (defect_count > 0 and is_scrapped)
+  claim (result == some(:scrapped))
+    == (is_scrapped and (defect_count > 0 or awaits_repair_at(earlier, station)))
 
-  if defect_count == 0 {
-    return if is_scrapped { none } else { :passed }
+  // With no defect to show for it, a station never fails a piece that it hadn't failed already.
+  claim if defect_count == 0 and result is some(verdict) and verdict != :passed {
+    was_rejected_at(earlier, station)
   }
 
-  if is_scrapped { :scrapped } else { :rework }
+  if defect_count > 0 {
+    return if is_scrapped { :scrapped } else { :rework }
+  }
+
+  if not is_scrapped { return :passed }
+  if earlier.last() == some(Check { station, verdict: :rework }) { :scrapped } else { none }
 }
 
 pub spec fn was_passed_at(checks: [Check], station: Station) -> Bool {

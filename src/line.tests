@@ -27,4 +27,14 @@ test "a scrapped piece has failed, and goes no further" {
   expect outcome_at(checks, :machining) == :pending
 }
 
-expect verdict_for(0, is_scrapped: true) is none
+expect verdict_for([], :drying, 0, is_scrapped: true) is none
+
+test "only the station where a piece awaits repair can scrap it with no defect" {
+  checks = passes([:drying]) + [Check { station: :machining, verdict: :rework }]
+  station = each(Station.all)
+  expect verdict_for(checks, station, 0, true)
+    == if station == :machining { :scrapped } else { none }
+
+  later = Check { station: :machining, verdict: each(Verdict.passed, :scrapped) }
+  expect verdict_for(checks + [later], station, 0, true) is none
+}
