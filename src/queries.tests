@@ -2,7 +2,9 @@
 import json
 import keys
 import server/scenarios { anonymous }
-import ./scenes { add_person, add_piece, admin, server_keys, with_server }
+import ./scenes {
+  add_defect_type, add_person, add_piece, admin, fault, inspect, server_keys, with_server,
+}
 
 with scenarios
 with Keys, keys.KeyChecks = server_keys()
@@ -67,6 +69,119 @@ test "other routes still ignore a parameter that they don't take" {
     _ = add_piece("A")
     for path in ["/orders", "/accounts", "/defect-types", "/checklists/drying", "/pieces/A"] {
       expect admin().get("{path}?lott=L7&lot=").status() == 200
+    }
+  })
+}
+
+// ## Generated queries
+
+// Each filter's value leaves out the scene's only piece.
+table Known | value: Str   | is_filter: Bool {
+  model     | "NONE"       | true
+  lot       | "NONE"       | true
+  order_id  | "9"          | true
+  from      | "2030-01-01" | true
+  to        | "2020-01-01" | true
+  by        | "lot"        | false
+  limit     | "1"          | false
+  after     | ""           | false
+}
+
+fn Known.is_taken_by(self, path: Str) -> Bool {
+  match self {
+    :by => path == "/reports/causes"
+    :limit | :after => path == "/reports/causes" or path == "/pieces"
+    else => true
+  }
+}
+
+type Spelling = exact | escaped | capitals | cut_short | followed_by(Text) | other(Text)
+type Ending = value | equals_sign | nothing
+data Part { known: Known, spelling: Spelling, ending: Ending }
+
+fn Part.name(self) -> Text {
+  match @spelling {
+    :exact | :escaped => @known.name
+    :capitals => @known.name.upper_ascii()
+    :cut_short => @known.name.first_bytes(@known.name.size - 1)
+    :followed_by(more) => "{@known.name}[{more}]"
+    :other(text) => "x{text}"
+  }
+}
+
+fn Part.text(self) -> Text {
+  name = @name()
+  sent = if @spelling is :escaped {
+    name.bytes.map(byte => "%{byte.hex(2)}").join("")
+  } else {
+    name.percent_encode()
+  }
+
+  match @ending {
+    :value => "{sent}={@known.value}"
+    :equals_sign => "{sent}="
+    :nothing => sent
+  }
+}
+
+fn Part.is_wrong_on(self, path: Str) -> Bool {
+  @name() != @known.name or not @known.is_taken_by(path) or (@ending != :value and @known != :after)
+}
+
+// Either a wrong part is named, or the reply leaves out the piece exactly if a filter was sent.
+fn expect_taken_whole(path: Str, parts: [Part]) {
+  reply = admin().get("{path}?{parts.map(part => part.text()).join("&")}")
+  wrong = parts.filter(part => part.is_wrong_on(path)).map(part => part.name())
+  if not wrong.is_empty() {
+    expect reply.status() == 400 and wrong.has(reply.text_at("field"))
+  } else if [Known.from, :to].all(end => parts.any(part => part.known == end)) {
+    expect reply.status() == 400  // `from` is after `to`.
+  } else {
+    expect reply.status() == 200
+    expect (reply.body == admin().get("{path}?lot=NONE").body)
+      == parts.any(part => part.known.is_filter)
+  }
+}
+
+fn with_a_failed_piece(scene: fn()) {
+  with_server(() => {
+    _ = add_defect_type("CRACK")
+    _ = add_piece("A")
+    _ = inspect("A", :drying, [fault("CRACK", :drying, 5)])
+    scene()
+  })
+}
+
+// One part is drawn freely, and the others are right, or else nearly every query would be refused.
+test "no part of a query is ignored" (odd: Part, others: Set<Known>, place: u8) {
+  with_a_failed_piece(() => {
+    for path in paths {
+      var parts = others
+        .filter(known => known != odd.known and known.is_taken_by(path))
+        .map(known => Part { known, spelling: :exact, ending: :value })
+      expect_taken_whole(path, parts)
+      parts.insert(place % (parts.size + 1), odd)
+      expect_taken_whole(path, parts)
+    }
+  })
+}
+
+test "each parameter alone is used or refused, however it's written" {
+  spellings: List<Spelling> = [
+    :exact,
+    :escaped,
+    :capitals,
+    :cut_short,
+    :followed_by(""),
+    :other(";ô"),
+  ]
+  with_a_failed_piece(() => {
+    for path in paths {
+      for known in Known.all {
+        for spelling in spellings {
+          for ending in Ending.all { expect_taken_whole(path, [Part { known, spelling, ending }]) }
+        }
+      }
     }
   })
 }
