@@ -7,7 +7,6 @@
 - **What is a "final inspection"?** Here it's every check at finishing, failed ones included, with the names of the defects found. So a buyer can tell that a piece was repaired at finishing, but learns nothing of earlier checks, costs, causes, lots or inspectors.
 - **Should the oldest orders get new ids?** Those from before `added_at` keep the small ids that a counter gave them, so their buyers can tell from the gaps how many orders others had then. New ids would end that, and break any link or record that has the old ones.
 - **Is a repair that didn't hold a new defect?** Here every defect that a check lists is its own, with its own cost and blame, since a second crack looks just like the first. To add to the cost of one that's already recorded, a supervisor corrects it.
-- **Should a filter that's misspelled or empty be refused?** Here it's ignored, so `?lott=L7` or `?lot=` reports on the whole factory. Refusing it would also refuse a form's blank fields.
 - **Are two spellings of an order's reference one order?** Here they're compared byte for byte, so `PO-1`, `po-1` and `PO-1 ` are three.
 
 ## Rules that must always hold
@@ -20,6 +19,7 @@
 6. No piece skips a station, and a recorded check is never lost or undone.
 7. Once a token has been revoked or replaced, nothing more is saved with it.
 8. Every scrapped piece has at least one recorded defect, and is one failed piece.
+9. A report or a list of pieces never ignores part of its query.
 
 ## Other rules
 
@@ -33,6 +33,7 @@
 - Percentages are rounded down to two places, and are null if no piece has passed or failed.
 - A cause is a type of defect together with its origin. Split by model or lot, causes still make one ranking, so filter to rank within one.
 - `from` and `to` pick pieces by the day that they were registered, in Vietnam's time, and include both ends. A report then covers all of those pieces' checks.
+- A query's parameter with no name, as in `?=L7`, gets 400 from a report or a list of pieces, with no `field`. A stray `&` isn't a parameter.
 - Each copy of the server runs four reports at a time. Another waits up to 20 s for its turn, and then gets 503.
 - A check for repair gets 409 if it would take its piece past 2,000 defects. The piece can still be passed or scrapped.
 - Costs are whole đồng, from 0 to a billion for each defect.

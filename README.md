@@ -63,6 +63,8 @@ The roles are buyer, inspector, supervisor and admin, and each may also do what 
 
 The filters are `model`, `lot`, `order_id`, and the dates `from` and `to`. A list has up to 500 `items`, or `limit` of them, and passing its `next` as `after` gets the next page.
 
+The three reports and `GET /pieces` answer 400, with the parameter's name in `field`, if a filter has no value or the route doesn't take a parameter by that exact name. So leave a form's blank fields out of the query. 401 and 403 come first, and an empty `after` asks for the first page. Other routes ignore a parameter that they don't take.
+
 The escapes report has a row for each station:
 
 | Field | What it holds |
@@ -106,6 +108,7 @@ The rules on the order of checks and on blame are checked as a row is added, so 
 ### Only tested
 
 - **The SQL behind the reports, and the ranking of causes.** Generated work passes, repairs and moves pieces, scraps them with and without new defects, changes checklists and corrects defects. Every figure of the three reports is then compared with a plain model, under each filter and each split.
+- **That a report or a list of pieces ignores no part of its query.** src/queries.tests sends each parameter to each of those routes, spelled rightly and wrongly, with and without a value.
 - **What a buyer sees.** src/privacy.tests plays three scenes with and without a secret: what happened before finishing, a defect's cost and origin, and another buyer's order. A buyer's replies from every route have to be the same, byte for byte. A fourth looks for any number that's from a counter. The model also gives each buyer's whole list of final inspections. Nothing compares how long a reply takes.
 - **Which role may call each route,** simultaneous checks and corrections and the order of their times, and that a retry isn't charged twice.
 - **That a withdrawn token saves nothing,** even by a request that had already signed in with it.

@@ -10,6 +10,7 @@ import server/row_ids { Id }
 import server/verbs { Verbs }
 import ./access { Credential, Inspector, Pieces, Supervisor }
 import ./names { Code }
+import ./queries
 
 pub fn add_routes(edit router: http.Router<Credential>) {
   router.change("POST /pieces", add_piece)
@@ -81,9 +82,20 @@ fn correct_piece(
 
 // Picks the pieces for a list or a report. The days are those on which they were started, and both
 // ends are included.
-pub data Filter is http.Query { model: Code?, lot: Code?, order_id: Int?, from: Date?, to: Date? }
+pub data Filter { model: Code?, lot: Code?, order_id: Int?, from: Date?, to: Date? }
 
-pub fn matching(inspector: Inspector, filter: Filter) -> sql.Rows<Pieces> {
+// An empty value is refused, and isn't read as no filter.
+pub Filter is http.Query { null_is_none = false }
+
+// Fails with 400 if the request has a parameter that's neither a filter nor one of `others`, which
+// are those that the route reads itself.
+pub fn matching(
+  inspector: Inspector,
+  request: http.Request,
+  filter: Filter,
+  others: [Text] = [],
+) -> sql.Rows<Pieces> {
+  queries.require_only(request, queries.names<Filter> + others)
   if filter.from is some(from) and filter.to is some(to) and from > to {
     fail error.bad_request("`from` is after `to`.")
   }
@@ -97,6 +109,12 @@ pub fn matching(inspector: Inspector, filter: Filter) -> sql.Rows<Pieces> {
   rows
 }
 
-fn list_pieces(inspector: Inspector, filter: Filter, paging: owned.Wanted<500>) -> Page<Piece> {
-  db.page<Piece>(matching(inspector, filter), "id", paging.page())
+fn list_pieces(
+  inspector: Inspector,
+  request: http.Request,
+  filter: Filter,
+  paging: owned.Wanted<500>,
+) -> Page<Piece> {
+  picked = matching(inspector, request, filter, queries.names<owned.Wanted<500>>)
+  db.page<Piece>(picked, "id", paging.page())
 }

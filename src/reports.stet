@@ -13,6 +13,7 @@ import ./access { Credential, Supervisor }
 import ./escapes { Escapes }
 import ./line { Check, Station, Verdict }
 import ./pieces { Filter }
+import ./queries
 import ./yields { Yield }
 
 pub fn add_routes(edit router: http.Router<Credential>) {
@@ -37,14 +38,15 @@ fn HistoryRow.group(self) -> yields.Group {
   yields.Group { checks, pieces: @pieces }
 }
 
-fn report_yield(supervisor: Supervisor, filter: Filter) -> Yield {
+fn report_yield(supervisor: Supervisor, request: http.Request, filter: Filter) -> Yield {
   inspector = supervisor.as_inspector()
+  picked = pieces.matching(inspector, request, filter)
   rows = in_turn(tx => tx.all<HistoryRow>("""
     select stations, verdicts, count(*) as pieces
     from (
       select array_agg(station) filter (where station is not null) as stations,
         array_agg(verdict) filter (where station is not null) as verdicts
-      from {pieces.matching(inspector, filter)}
+      from {picked}
       left join {access.checks(inspector)} on piece_check.piece_id = piece.id
       group by piece.id) as history
     group by stations, verdicts
@@ -52,14 +54,15 @@ fn report_yield(supervisor: Supervisor, filter: Filter) -> Yield {
   yields.of(rows.map(row => row.group()))
 }
 
-fn report_escapes(supervisor: Supervisor, filter: Filter) -> Escapes {
+fn report_escapes(supervisor: Supervisor, request: http.Request, filter: Filter) -> Escapes {
   inspector = supervisor.as_inspector()
+  picked = pieces.matching(inspector, request, filter)
   groups = in_turn(tx => tx.all<escapes.Group>("""
     select origin, station as caught_at, covered_by,
       count(*) as defects, sum(repair_cost)::bigint as cost
     from {access.defects(inspector)}
     join {access.checks(inspector)} on piece_check.id = defect.check_id
-    join {pieces.matching(inspector, filter)} on piece.id = piece_check.piece_id
+    join {picked} on piece.id = piece_check.piece_id
     group by origin, station, covered_by
     """))
   escapes.of(groups)
@@ -82,11 +85,14 @@ data Cause is Json, Row {
 
 fn report_causes(
   supervisor: Supervisor,
+  request: http.Request,
   filter: Filter,
   split: Split,
   paging: owned.Wanted<500>,
 ) -> Page<Cause> {
   inspector = supervisor.as_inspector()
+  others = queries.names<Split> + queries.names<owned.Wanted<500>>
+  picked = pieces.matching(inspector, request, filter, others)
   causes: sql.Rows<Cause> = """
     select origin, defect_type,
       case when {split.by.has(:model)} then model end as model,
@@ -94,7 +100,7 @@ fn report_causes(
       sum(repair_cost)::bigint as cost, count(*) as defects, count(distinct piece.id) as pieces
     from {access.defects(inspector)}
     join {access.checks(inspector)} on piece_check.id = defect.check_id
-    join {pieces.matching(inspector, filter)} on piece.id = piece_check.piece_id
+    join {picked} on piece.id = piece_check.piece_id
     group by 1, 2, 3, 4
     """
   order: sql.Order<Cause> = "cost desc, origin desc, defect_type desc, model desc, lot desc"

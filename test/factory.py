@@ -1,6 +1,6 @@
 #!/usr/bin/env python3
 """Runs the built server through a busy shift, a crowd at one piece, a stolen token, its largest
-request, endless repairs, a long history and a crowd of slow reports.
+request and query, endless repairs, a long history and a crowd of slow reports.
 
 PIECES sets the length of that history.
 """
@@ -136,6 +136,15 @@ def largest_check():
     assert call("GET", "/reports/yield?lot=BIG")["failed"] == 1
 
 
+def largest_query():
+    """About as many parameters as a request's 32 KB of headers can hold, and the last is wrong."""
+    for path in ["/reports/yield", "/reports/escapes", "/reports/causes", "/pieces"]:
+        assert call("GET", f"{path}?{'&' * 31_000}lott=L7", status=400)["field"] == "lott"
+    splits = "by=lot&" * 4400
+    assert call("GET", f"/reports/causes?{splits}lott=L7", status=400)["field"] == "lott"
+    assert call("GET", f"/reports/causes?{splits}lot=NONE")["items"] == []
+
+
 def endless_repairs():
     """A faulty scanner sends one piece's largest check for as long as it's taken."""
     add_piece("STUCK", "STUCK")
@@ -207,6 +216,7 @@ with open("server.log", "w") as log:
         crowd_at_one_piece()
         revoke_a_thief()
         largest_check()
+        largest_query()
         endless_repairs()
         long_history()
         for name in ["escapes", "causes", "yield"]:
