@@ -1,14 +1,5 @@
 # Notes
 
-## Open questions
-
-- **When does a piece enter the yield?** The spec doesn't say. Here it fails at its first defect, and passes only once finishing has passed it. A clean piece that's still on the line is left out and counted apart. So an unfinished repair can't flatter the yield, but a batch reads low until it's done.
-- **Is the station that caused a defect also blamed for missing it?** Here it is, if its checklist covered the defect and its own check passed the piece.
-- **What is a "final inspection"?** Here it's every check at finishing, failed ones included, with the names of the defects found. So a buyer can tell that a piece was repaired at finishing, but learns nothing of earlier checks, costs, causes, lots or inspectors.
-- **Should the oldest orders get new ids?** Those from before `added_at` keep the small ids that a counter gave them, so their buyers can tell from the gaps how many orders others had then. New ids would end that, and break any link or record that has the old ones.
-- **Is a repair that didn't hold a new defect?** Here every defect that a check lists is its own, with its own cost and blame, since a second crack looks just like the first. To add to the cost of one that's already recorded, a supervisor corrects it.
-- **Are two spellings of an order's reference one order?** Here they're compared byte for byte, so `PO-1`, `po-1` and `PO-1 ` are three.
-
 ## Rules that must always hold
 
 1. A piece counts as a first-time pass only if all four stations passed it and it was never repaired.
@@ -23,9 +14,13 @@
 
 ## Other rules
 
+- A piece fails at its first defect, and passes only once finishing has passed it. A clean piece that's still on the line is left out of the yield, and counted as pending.
+- The station that caused a defect is also blamed for missing it, if its checklist covered the defect and its own check passed the piece.
+- A final inspection is any check at finishing, failed ones included. A buyer sees the names of the defects that it found, and nothing of earlier checks, costs, causes, lots or inspectors.
 - A piece is repaired where its defect was caught, and that station checks it again. It never goes back up the line.
 - A piece is awaiting repair when its latest check sent it for repair. The station that made that check may scrap it with an empty `defects`, which adds no defect, cost or blame. Any other scrapping with no defect gets 400 `no_defect`, even at the wrong station or off the line.
-- A scrapped piece's loss is entered as its defects' repair cost. For a defect that's already recorded, a supervisor corrects that cost.
+- Every defect that a check lists is a new one, with its own cost and blame, even if it's listed again after a repair or in a scrapping.
+- A scrapped piece is a failed piece. Its loss is entered as its defects' repair cost. For a defect that's already recorded, a supervisor corrects that cost.
 - The inspector names each defect's origin, which can't be after the station that caught it. A station may report a defect that isn't on its checklist.
 - A station has one checklist for all models, which starts empty. Blame goes by the one that it had when it passed the piece, so a later change alters no report.
 - A check can't be withdrawn, even if it was made by mistake. A supervisor can correct a defect's origin and cost, and the piece stays failed.
@@ -38,7 +33,8 @@
 - A check for repair gets 409 if it would take its piece past 2,000 defects. The piece can still be passed or scrapped.
 - Costs are whole đồng, from 0 to a billion for each defect.
 - Serials, models, lots and defect types' codes have 1 to 64 of A-Z, 0-9, `-`, `_` and `.`, and begin with a letter or a digit. Names and references have 1 to 200 characters. A request's body has at most 64 KiB.
-- An order's id is a random number of up to 15 digits, so that it doesn't count other buyers' orders. Orders are listed oldest first, by `added_at`. Those from before that field have the time of the upgrade.
+- An order's id is a random number of up to 15 digits, so that it doesn't count other buyers' orders. Orders are listed oldest first, by `added_at`. Those from before that field have the time of the upgrade, and keep the small ids that a counter gave them.
+- References are compared byte for byte, so `PO-1`, `po-1` and `PO-1 ` are three orders.
 - If a piece is moved to another order, its final inspections go with it.
 - An account's writes take turns, and revoking or replacing its token waits for the one that's being saved. A buyer's read that had already begun may still be answered.
 - An idempotency key is remembered for a day.

@@ -1,6 +1,6 @@
 # First-pass yield
 
-An HTTP service for a furniture factory. Inspectors record each piece's checks at drying, machining, assembly and finishing. Supervisors see how many pieces passed without rework, where defects arose against where they were caught, and which causes cost most. Buyers see their own orders' final inspections. NOTES.md has the open questions and the finer rules.
+An HTTP service for a furniture factory. Inspectors record each piece's checks at drying, machining, assembly and finishing. Supervisors see how many pieces passed without rework, where defects arose against where they were caught, and which causes cost most. Buyers see their own orders' final inspections. NOTES.md has the finer rules.
 
 ## Running it
 
@@ -82,7 +82,7 @@ The escapes report has a row for each station:
 These hold of the functions that decide and add up, for any checks and defects that they're given:
 
 - A check passes only if it found no defect. A piece is a first-time pass exactly when all four stations passed it and none of its checks failed.
-- A scrapping with no defect is taken exactly when the piece's latest check is that station's, and sent it for repair. So it never fails a piece, or adds a failure to a station, that wasn't failed already. Reading a piece's checks in order is only tested.
+- A scrapping with no defect gets its verdict exactly when the piece's latest check is that station's, and sent it for repair. So that station had already failed the piece. Reading the checks in order, and saving the scrapping, are only tested.
 - A piece with any number of failed checks is one failed piece, and every piece is counted once. The yield shows 100% only if no piece failed.
 - A station's own yield counts exactly the pieces that it passed at once, and those that it failed. It never has more failures than the whole line, or fewer first-time passes.
 - Each station is charged exactly the defects that began there and their cost, and the four charges add up to the total. Each cell of the table has the count and the cost for its origin and its column.
@@ -98,7 +98,7 @@ The proofs stop at those functions. They don't cover the SQL that picks and grou
 
 - A piece's check needs a pass at the station before, and a second attempt needs a first that sent it for repair. So no piece skips a station, or is checked where it has already passed, or after it's scrapped.
 - A check, a checklist or a correction isn't changed, and a check, a defect or a correction isn't deleted.
-- A pass has no defects, and a check for repair has at least one. So does a scrapping, unless it follows that station's check for repair. So every scrapped piece has a defect.
+- A pass has no defects. Any other check has at least one, unless it's a scrapping that follows that station's check for repair. So every scrapped piece has a defect.
 - No defect begins after it's caught.
 - The stations that a defect can be blamed on are exactly the earlier ones that passed the piece with its type on their checklist.
 - A defect keeps its type and its check, and its origin and cost only change as its latest correction says.
