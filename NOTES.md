@@ -11,10 +11,12 @@
 7. Once a token has been revoked or replaced, nothing more is saved with it.
 8. Every scrapped piece has at least one recorded defect, and is one failed piece.
 9. A report or a list of pieces never ignores part of its query.
+10. Without `min_checked`, every piece that the filters pick is in exactly one row of a comparison, so the rows' counts and costs add up to those of the yield and escapes reports.
+11. `running_percent` is never below `percent`, equals it when no piece is pending, and is 100 only if no piece failed.
 
 ## Other rules
 
-- A piece fails at its first defect, and passes only once finishing has passed it. A clean piece that's still on the line is left out of the yield, and counted as pending.
+- A piece fails at its first defect, and passes only once finishing has passed it. A clean piece that's still on the line is left out of the yield's `percent`, and counted as pending.
 - The station that caused a defect is also blamed for missing it, if its checklist covered the defect and its own check passed the piece.
 - A final inspection is any check at finishing, failed ones included. A buyer sees the names of the defects that it found, and nothing of earlier checks, costs, causes, lots or inspectors.
 - A piece is repaired where its defect was caught, and that station checks it again. It never goes back up the line.
@@ -25,11 +27,16 @@
 - A station has one checklist for all models, which starts empty. Blame goes by the one that it had when it passed the piece, so a later change alters no report.
 - A check can't be withdrawn, even if it was made by mistake. A supervisor can correct a defect's origin and cost, and the piece stays failed.
 - A station's own yield counts the pieces that it checked, and a failure there is one that it caught, wherever that began.
-- Percentages are rounded down to two places, and are null if no piece has passed or failed.
+- `running_percent` multiplies a share for each station: of the pieces that it has checked and that no earlier station failed, those that it passed at the first attempt. A station with no such pieces is left out.
+- Percentages are rounded down to two places, once. `percent` is null if no piece has passed or failed, and `running_percent` if none has been checked.
 - A cause is a type of defect together with its origin. Split by model or lot, causes still make one ranking, so filter to rank within one.
 - `from` and `to` pick pieces by the day that they were registered, in Vietnam's time, and include both ends. A report then covers all of those pieces' checks.
+- A comparison has a row for each combination that has any of the pieces that the filters pick, checked or not. A piece goes by its present model and lot, and its week is the Monday on or before the day that it was registered, in Vietnam's time.
+- A comparison's `yield` and `cost_per_piece` orders go by the figure as it's shown, put null last, and break ties as `name` does. That goes by week, then model, then lot, and compares models and lots byte for byte.
+- All the figures on a comparison's page are from one moment. While nothing is being saved, its pages give each row once.
 - A query's parameter with no name, as in `?=L7`, gets 400 from a report or a list of pieces, with no `field`. A stray `&` isn't a parameter.
-- Each copy of the server runs four reports at a time. Another waits up to 20 s for its turn, and then gets 503.
+- Each copy of the server runs four reports at a time, comparisons included. Another waits up to 20 s for its turn, and then gets 503.
+- With a million pieces in 2,000 lots, any page of a comparison comes within the 30 s that a request has.
 - A check for repair gets 409 if it would take its piece past 2,000 defects. The piece can still be passed or scrapped.
 - Costs are whole đồng, from 0 to a billion for each defect.
 - Serials, models, lots and defect types' codes have 1 to 64 of A-Z, 0-9, `-`, `_` and `.`, and begin with a letter or a digit. Names and references have 1 to 200 characters. A request's body has at most 64 KiB.
