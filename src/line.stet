@@ -114,6 +114,10 @@ pub fn outcome_at(checks: [Check], station: Station) -> Outcome {
   if has_pass(checks, station) { :first_pass } else { :pending }
 }
 
+pub fn failed_before(checks: [Check], station: Station) -> Bool {
+  checks.any(check => check.station.is_before(station) and check.verdict != :passed)
+}
+
 // However a repaired piece does afterward, it stays failed.
 pub proof fn failure_is_final(checks: [Check], later: [Check]) {
   claim if had_defect(checks) { had_defect(checks + later) }

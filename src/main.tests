@@ -229,11 +229,33 @@ fn compare_share(report: Reply, prefix: Str, first_pass: Int, failed: Int) {
     }
 }
 
+fn running_hundredths(pieces: [ModelPiece]) -> Int? {
+  if pieces.all(piece => piece.at == 0 and piece.defects.is_empty()) { return none }
+
+  var above = 10_000, below = 1
+  for place in 0..4 {
+    clean = pieces.filter(piece => piece.defects.all(defect => defect.caught_at >= place))
+    failed = clean.count(piece => piece.defects.any(defect => defect.caught_at == place))
+    checked = clean.count(piece => {
+      piece.at > place or piece.defects.any(defect => defect.caught_at == place)
+    })
+
+    if checked > 0 {
+      above *= checked - failed
+      below *= checked
+    }
+  }
+
+  above / below
+}
+
 fn compare_yield(pieces: [ModelPiece], report: Reply) {
   clean = pieces.filter(piece => piece.defects.is_empty())
   expect report.int_at("pieces") == pieces.size
   expect report.int_at("pending") == clean.count(piece => piece.at < 4)
   compare_share(report, "", clean.count(piece => piece.at == 4), pieces.size - clean.size)
+  expect report.json_at("running_percent")
+    == (running_hundredths(pieces).map(hundredths => two_places(hundredths)) else "null")
 
   for place in 0..4 {
     kept = pieces.filter(piece => piece.defects.all(defect => defect.caught_at != place))

@@ -1,4 +1,5 @@
 // First-pass yield: the share of pieces that passed without rework.
+import big
 import json { Json }
 import ./line {
   Check, Outcome, Station, had_defect, passed_everywhere, was_passed_at, was_rejected_at,
@@ -22,6 +23,33 @@ pub fn percent(first_pass: Int, failed: Int) -> Percent? {
   Percent.units(first_pass * 10_000 / (first_pass + failed))
 }
 
+// The yield so far: the product of the shares that the stations passed, each of the pieces that
+// came to it with no defect. Returns none if no piece has been checked.
+fn running_percent(groups: [Group]) -> Percent? {
+  // The product of four counts soon outgrows an Int.
+  var above = big.Integer.from_int(10_000), below = big.Integer.from_int(1), is_checked = false
+  for station in Station.all {
+    passed = count_clean_at(groups, station, :first_pass)
+    checked = passed + count_clean_at(groups, station, :failed)
+    if checked == 0 { continue }
+    above = above.mul_int(passed)
+    below = below.mul_int(checked)
+    is_checked = true
+  }
+
+  if not is_checked { return none }
+  division = above.div_rem_floor(below) else panic("no station that checked nothing is counted")
+  Percent.units(division.quotient.to_int() else panic("no share is over 1"))
+}
+
+// Leaves out the pieces that an earlier station failed.
+fn count_clean_at(groups: [Group], station: Station, wanted: Outcome) -> Int {
+  groups.sum(group => {
+    is_clean = not line.failed_before(group.checks, station)
+    if is_clean and line.outcome_at(group.checks, station) == wanted { group.pieces } else { 0 }
+  })
+}
+
 // Leaves out the pieces that the station hasn't checked.
 pub data StationYield { station: Station, first_pass: Int, failed: Int, percent: Percent? }
 StationYield is Json { writes_null = true }
@@ -32,6 +60,7 @@ pub data Yield {
   failed: Int,
   pending: Int,
   percent: Percent?,
+  running_percent: Percent?,
   stations: List<StationYield>,
 }
 
@@ -70,6 +99,7 @@ pub fn of(groups: [Group]) -> Yield {
     failed,
     pending,
     percent: percent(first_pass, failed),
+    running_percent: running_percent(groups),
     stations: Station.all.map(station => at_station(groups, station)),
   }
 }
@@ -119,3 +149,17 @@ pub proof fn no_station_is_below_the_line(groups: [Group], row: StationYield) {
 expect percent(0, 0) is none
 expect percent(2, 1) == some(66.66)
 expect percent(999_999, 1) == some(99.99)
+
+test "the yield so far is exact, however many pieces there are" {
+  passes = Station.all.map(station => Check { station, verdict: :passed })
+  failures = Station.all.map(station => Check { station, verdict: :scrapped })
+
+  // Each station fails a tenth of those that come to it.
+  scale = each(1, 5, 1_000_000_000)
+  var groups: List<Group> = [Group { checks: passes, pieces: 6561 * scale }]
+  for place, failed in [1000, 900, 810, 729] {
+    groups.push(Group { checks: passes[..place] + [failures[place]], pieces: failed * scale })
+  }
+
+  expect of(groups).running_percent == some(65.61) and of(groups).percent == some(65.61)
+}
