@@ -34,6 +34,7 @@ test "each route turns away the roles below its own" {
     ("GET", "/reports/yield", :supervisor),
     ("GET", "/reports/escapes", :supervisor),
     ("GET", "/reports/causes", :supervisor),
+    ("GET", "/reports/comparison", :supervisor),
     ("POST", "/accounts", :admin),
     ("POST", "/accounts/9/token", :admin),
     ("DELETE", "/accounts/9/token", :admin),

@@ -1,9 +1,10 @@
 // Lots, models and weeks are compared while their pieces are still on the line.
+import json
 import keys
-import server/scenarios
+import server/scenarios { move_clock }
 import ./line { Station }
 import ./scenes {
-  add_defect_type, add_piece, admin, fault, inspect, pass_at, server_keys, with_server,
+  add_defect_type, add_piece, admin, all_items, fault, inspect, pass_at, server_keys, with_server,
 }
 
 with scenarios
@@ -29,6 +30,15 @@ fn fail_all(serials: [Text], station: Station) {
 fn yield_of(lot: Str) -> Text {
   report = admin().get("/reports/yield?lot={lot}")
   ["failed", "pending", "percent", "running_percent"].map(name => report.json_at(name)).join(" ")
+}
+
+// Returns each row of the comparison, from all of its pages, as the values of these fields. One
+// that it doesn't have is a dash.
+fn rows(query: Str, fields: [Str]) -> List<Text> {
+  all_items("/reports/comparison?{query}").map(item => {
+    row = json.parse(item)
+    fields.map(name => row.root().get(name)?.json() else "-").join(" ").replace("\"", "")
+  })
 }
 
 fn work_big_lot() {
@@ -63,5 +73,43 @@ test "a lot has a yield so far before any of its pieces is finished" {
     _ = add_defect_type("CRACK")
     work_big_lot()
     work_lot_of_six()
+  })
+}
+
+test "a row has the yield report's fields, and what its pieces' defects cost" {
+  with_server(() => {
+    _ = add_defect_type("CRACK")
+    serials = add_lot("L1", 4)
+    pass_at(serials[0], Station.all)
+    pass_all(serials[1..3], [:drying])
+    faults = [fault("CRACK", :drying, 60), fault("CRACK", :machining, 41)]
+    _ = inspect(serials[1], :machining, faults, scrapped: true)
+
+    yield_fields = admin().get("/reports/yield").body.trim_prefix("\{").trim_suffix("}")
+    expect all_items("/reports/comparison?by=lot&by=lot") == [
+      `{"lot":"L1",`
+        + yield_fields
+        + `,"checked":3,"defects":2,"cost":101,"caused":{`
+        + `"drying":{"defects":1,"cost":60},"machining":{"defects":1,"cost":41},`
+        + `"assembly":{"defects":0,"cost":0},"finishing":{"defects":0,"cost":0}},`
+        + `"cost_per_piece":33}`,
+    ]
+  })
+}
+
+// The clock starts on Monday 2027-03-01, just after 16:00 in Vietnam.
+test "a piece's week is the one in which it was registered" {
+  with_server(() => {
+    move_clock(-24h * 60)
+    expect add_piece("THURSDAY").text_at("started_on") == "2026-12-31"
+    move_clock(24h * 3 + 7h + 50m)
+    expect add_piece("SUNDAY").text_at("started_on") == "2027-01-03"
+    move_clock(20m)  // It's still Sunday in UTC.
+    expect add_piece("MONDAY").text_at("started_on") == "2027-01-04"
+    move_clock(24h * 10)
+    pass_at("MONDAY", [:drying])
+
+    expect rows("by=week", ["week", "pieces"]) == ["2026-12-28 2", "2027-01-04 1"]
+    expect rows("by=week&from=2027-01-01", ["week", "pieces"]) == ["2026-12-28 1", "2027-01-04 1"]
   })
 }

@@ -13,6 +13,7 @@ import ./accounts
 import ./database
 import ./corrections
 import ./reports
+import ./comparison
 import ./checks
 import ./pieces
 import ./orders
@@ -30,6 +31,7 @@ fn add_routes(edit router: http.Router<Credential>) {
   pieces.add_routes(edit router)
   checks.add_routes(edit router)
   reports.add_routes(edit router)
+  comparison.add_routes(edit router)
   corrections.add_routes(edit router)
   router.health("/healthz", () => true)
 }

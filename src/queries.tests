@@ -9,7 +9,16 @@ import ./scenes {
 with scenarios
 with Keys, keys.KeyChecks = server_keys()
 
-const paths: List<Text> = ["/reports/yield", "/reports/escapes", "/reports/causes", "/pieces"]
+// Each is ready for a query to be added. The comparison always needs `by`.
+const paths: List<Text> = [
+  "/reports/yield?",
+  "/reports/escapes?",
+  "/reports/causes?",
+  comparison,
+  "/pieces?",
+]
+
+const comparison: Text = "/reports/comparison?by=model&"
 
 fn expect_refused(target: Str, field: Str) {
   reply = admin().get(target)
@@ -19,15 +28,26 @@ fn expect_refused(target: Str, field: Str) {
 test "a filter that's misspelled or empty is refused by name" {
   with_server(() => {
     for path in paths {
-      expect_refused("{path}?lott=L7", "lott")
-      expect_refused("{path}?lot=L7&Model=X", "Model")
-      expect_refused("{path}?lot=", "lot")
-      expect_refused("{path}?lot", "lot")
-      expect_refused("{path}?lot=L7&from=", "from")
+      expect_refused("{path}lott=L7", "lott")
+      expect_refused("{path}lot=L7&Model=X", "Model")
+      expect_refused("{path}lot=", "lot")
+      expect_refused("{path}lot", "lot")
+      expect_refused("{path}lot=L7&from=", "from")
     }
 
     expect_refused("/reports/yield?by=lot", "by")
     expect_refused("/reports/escapes?limit=5", "limit")
+  })
+}
+
+test "the comparison's own parameters are refused by name, and no other report takes them" {
+  with_server(() => {
+    expect_refused("/reports/comparison", "by")
+    for query in ["lot=L7", "by=", "by=day", "by=lot&by=", "by=lot,model", "by=Lot"] {
+      expect_refused("/reports/comparison?{query}", "by")
+    }
+
+    expect_refused("/reports/causes?by=week", "by")
   })
 }
 
@@ -55,10 +75,10 @@ test "a caller is turned away before their query is read" {
     (ann, mai) = (add_person("ann", :buyer), add_person("mai", :inspector))
     for query in ["lott=L7", "lot="] {
       for path in paths {
-        expect anonymous().get("{path}?{query}").status() == 401
-        expect ann.client.get("{path}?{query}").status() == 403
-        expect mai.client.get("{path}?{query}").status()
-          == if path == "/pieces" { 400 } else { 403 }
+        expect anonymous().get("{path}{query}").status() == 401
+        expect ann.client.get("{path}{query}").status() == 403
+        expect mai.client.get("{path}{query}").status()
+          == if path == "/pieces?" { 400 } else { 403 }
       }
     }
   })
@@ -89,8 +109,8 @@ table Known | value: Str   | is_filter: Bool {
 
 fn Known.is_taken_by(self, path: Str) -> Bool {
   match self {
-    :by => path == "/reports/causes"
-    :limit | :after => path == "/reports/causes" or path == "/pieces"
+    :by => path == "/reports/causes?" or path == comparison
+    :limit | :after => path == "/reports/causes?" or path == comparison or path == "/pieces?"
     else => true
   }
 }
@@ -130,7 +150,7 @@ fn Part.is_wrong_on(self, path: Str) -> Bool {
 
 // Either a wrong part is named, or the reply leaves out the piece exactly if a filter was sent.
 fn expect_taken_whole(path: Str, parts: [Part]) {
-  reply = admin().get("{path}?{parts.map(part => part.text()).join("&")}")
+  reply = admin().get("{path}{parts.map(part => part.text()).join("&")}")
   wrong = parts.filter(part => part.is_wrong_on(path)).map(part => part.name())
   if not wrong.is_empty() {
     expect reply.status() == 400 and wrong.has(reply.text_at("field"))
@@ -138,7 +158,7 @@ fn expect_taken_whole(path: Str, parts: [Part]) {
     expect reply.status() == 400  // `from` is after `to`.
   } else {
     expect reply.status() == 200
-    expect (reply.body == admin().get("{path}?lot=NONE").body)
+    expect (reply.body == admin().get("{path}lot=NONE").body)
       == parts.any(part => part.known.is_filter)
   }
 }

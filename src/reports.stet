@@ -24,7 +24,7 @@ pub fn add_routes(edit router: http.Router<Credential>) {
 
 // A report can keep its connection for seconds, so only four run at once, and inspectors get the
 // other connections.
-fn in_turn<R>(report: marks.Snapshot<Tx, R>) -> R {
+pub fn in_turn<R>(report: marks.Snapshot<Tx, R>) -> R {
   slots.run_when_free("reports", () => 4, 20s, () => db.snapshot(report))
     else fail error.unavailable("Too many reports are running.", code: "reports_busy")
 }

@@ -1,8 +1,7 @@
-import json
 import keys
 import server/scenarios { Reply }
 import ./scenes {
-  add_defect_type, add_person, add_piece, admin, fault, inspect, pass_at, server_keys,
+  add_defect_type, add_person, add_piece, admin, all_items, fault, inspect, pass_at, server_keys,
   set_checklist, with_server,
 }
 
@@ -98,15 +97,7 @@ fn column(report: Reply, path: Str) -> Text {
   List.filled_by(4, i => report.json_at("stations.{i}.{path}")).join(" ")
 }
 
-// Follows the pages to the end, and returns each cause as its JSON.
-fn causes(query: Str) -> List<Text> {
-  var found = List<Text>(), after = ""
-  loop {
-    page = admin().get("/reports/causes?{query}&after={after}")
-    for i in 0..page.int_at("items.size") { found.push(page.json_at("items.{i}")) }
-    after = json.parse(page.body).at("next").opt_text() else return found
-  }
-}
+fn causes(query: Str) -> List<Text> { all_items("/reports/causes?{query}") }
 
 test "causes are ranked by cost, and can be split by model and by lot" {
   with_a_days_work(() => {

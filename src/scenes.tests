@@ -78,6 +78,16 @@ pub fn inspect(
   with_new_key(admin()).post("/pieces/{serial}/checks", check_body(station, defects, scrapped))
 }
 
+// Follows a list's pages to the end, and returns each item as its JSON.
+pub fn all_items(target: Str) -> List<Text> {
+  var found = List<Text>(), after = ""
+  loop {
+    page = admin().get("{target}&after={after}")
+    for i in 0..page.int_at("items.size") { found.push(page.json_at("items.{i}")) }
+    after = json.parse(page.body).at("next").opt_text() else return found
+  }
+}
+
 pub fn pass_at(serial: Str, stations: [Station]) {
   for station in stations { expect inspect(serial, station).status() == 201 }
 }
