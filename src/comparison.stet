@@ -22,7 +22,9 @@ pub fn add_routes(edit router: http.Router<Credential>) {
 }
 
 type Dimension = model | lot | week
-data Choices { by: List<Dimension> = [] }
+type Sort = yield | cost_per_piece | name
+type MinChecked = Int where 0 <= it <= 1_000_000_000
+data Choices { by: List<Dimension> = [], sort: Sort = :yield, min_checked: MinChecked = 0 }
 Choices is http.Query { null_is_none = false }
 
 // It has only the parts that the report is split by.
@@ -41,8 +43,16 @@ fn report_comparison(
   picked = pieces.matching(inspector, request, filter, others)
   if choices.by.is_empty() { fail error.with_field(error.bad_request("is needed"), "by") }
 
-  rows = tallies(inspector, picked, choices.by)
-  page = reports.in_turn(tx => tx.page<Tally>(rows, "week, model, lot", paging.page()))
+  rows = tallies(inspector, picked, choices.by).where("checked >= {choices.min_checked}")
+
+  // A page's order is all ascending or all descending, and only ascending puts null last.
+  order: sql.Order<Tally> = match choices.sort {
+    :yield => "running_hundredths, week, model, lot"
+    :cost_per_piece => "minus_cost_per_piece, week, model, lot"
+    :name => "week, model, lot"
+  }
+
+  page = reports.in_turn(tx => tx.page<Tally>(rows, order, paging.page()))
   Page { items: page.items.map(tally => tally.item()), next: page.next }
 }
 
@@ -52,6 +62,9 @@ fn report_comparison(
 // defects doesn't have.
 data Tally is Row {
   name: Name,
+  checked: Int,
+  running_hundredths: Int?,
+  minus_cost_per_piece: Int?,
   histories: List<History>,
   pieces: List<Size>,
   origins: List<Station>?,
@@ -89,13 +102,27 @@ fn Tally.item(self) -> Item {
     Charge { origin: origins[i], defects: defects[i], cost: costs[i] }
   })
 
-  Item { name: format.Flat(@name), figures: format.Flat(figures.of(groups, charges)) }
+  shown = figures.of(groups, charges)
+  if not @was_placed_by(shown) {
+    panic("Postgres sorts and picks a row by the figures it shows")
+  }
+
+  Item { name: format.Flat(@name), figures: format.Flat(shown) }
+}
+
+fn Tally.was_placed_by(self, shown: Figures) -> Bool {
+  @checked == shown.checked
+    and @running_hundredths == shown.yield_report.value.running_percent.map(share => share.units)
+    and @minus_cost_per_piece == shown.cost_per_piece.map(cost => -cost)
 }
 
 data NamedPiece is Row { id: Int, name: Name }
 
 // Pieces and defects are counted apart, so that neither multiplies the other. A union brings them
 // together, since a join on names that may be null would compare every pair.
+//
+// Up to its first failure, a piece was checked by `reached` stations and passed by `cleared`. The
+// sums for a station that no such piece reached are null, which leaves it out of the product.
 fn tallies(inspector: Inspector, picked: sql.Rows<Pieces>, by: [Dimension]) -> sql.Rows<Tally> {
   // "C" compares bytes, whatever language the database sorts by.
   named: sql.Rows<NamedPiece> = """
@@ -107,23 +134,40 @@ fn tallies(inspector: Inspector, picked: sql.Rows<Pieces>, by: [Dimension]) -> s
     """
   """
     select model, lot, week,
+      coalesce(sum(pieces) filter (where reached >= 1), 0) as checked,
+      div(
+        10000::numeric
+          * sum(pieces * (cleared >= 1)::int) filter (where reached >= 1)
+          * coalesce(sum(pieces * (cleared >= 2)::int) filter (where reached >= 2), 1)
+          * coalesce(sum(pieces * (cleared >= 3)::int) filter (where reached >= 3), 1)
+          * coalesce(sum(pieces * (cleared >= 4)::int) filter (where reached >= 4), 1),
+        1::numeric
+          * sum(pieces) filter (where reached >= 1)
+          * coalesce(sum(pieces) filter (where reached >= 2), 1)
+          * coalesce(sum(pieces) filter (where reached >= 3), 1)
+          * coalesce(sum(pieces) filter (where reached >= 4), 1))::bigint as running_hundredths,
+      -(sum(cost)::bigint / sum(pieces) filter (where reached >= 1)) as minus_cost_per_piece,
       coalesce(array_agg(history) filter (where origin is null), '\{}') as histories,
       coalesce(array_agg(pieces) filter (where origin is null), '\{}') as pieces,
       array_agg(origin) filter (where origin is not null) as origins,
       array_agg(defects) filter (where origin is not null) as defects,
       array_agg(cost) filter (where origin is not null) as costs
     from (
-      select model, lot, week, history, count(*)::int as pieces,
+      select model, lot, week, history, reached, cleared, count(*)::int as pieces,
         null as origin, 0 as defects, 0 as cost
       from (
         select model, lot, week,
-          coalesce(bit_or(1 << (3 * {station_number} + {verdict_number})), 0) as history
+          coalesce(bit_or(1 << (3 * {station_number} + {verdict_number})), 0) as history,
+          coalesce(min({station_number}) filter (where verdict <> 'passed') + 1, count(verdict)::int)
+            as reached,
+          coalesce(min({station_number}) filter (where verdict <> 'passed'), count(verdict)::int)
+            as cleared
         from {named} as named
         left join {access.checks(inspector)} on piece_check.piece_id = named.id
         group by named.id, model, lot, week) as each_piece
-      group by model, lot, week, history
+      group by model, lot, week, history, reached, cleared
       union all
-      select model, lot, week, 0, 0, origin, count(*), sum(repair_cost)::bigint
+      select model, lot, week, 0, 0, 0, 0, origin, count(*), sum(repair_cost)::bigint
       from {access.defects(inspector)}
       join {access.checks(inspector)} on piece_check.id = defect.check_id
       join {named} as named on named.id = piece_check.piece_id

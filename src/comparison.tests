@@ -1,7 +1,11 @@
 // Lots, models and weeks are compared while their pieces are still on the line.
 import json
 import keys
+import server/db { Schema }
 import server/scenarios { move_clock }
+import server/test_db
+import ./database
+import ./main
 import ./line { Station }
 import ./scenes {
   add_defect_type, add_piece, admin, all_items, fault, inspect, pass_at, server_keys, with_server,
@@ -67,12 +71,56 @@ fn work_lot_of_six() {
   expect yield_of("SIX") == "3 0 50.00 50.00"
 }
 
-test "a lot has a yield so far before any of its pieces is finished" {
+fn lots(query: Str) -> Text { rows("by=lot&{query}", ["lot"]).join(" ") }
+
+fn compare_four_lots() {
+  bad = add_lot("BAD", 25)
+  fail_all(bad[..12], :drying)
+  pass_all(bad[12..20], [:drying])
+  _ = add_lot("NEW", 4)
+
+  expect rows("by=lot", ["lot", "model", "week", "pieces", "checked", "failed", "percent"]) == [
+    "BAD - - 25 20 12 0.00",
+    "SIX - - 6 6 3 50.00",
+    "BIG - - 200 200 27 0.00",
+    "NEW - - 4 0 0 null",
+  ]
+  expect rows("by=lot", ["running_percent", "defects", "cost", "cost_per_piece"])
+    == ["40.00 12 960000 48000", "50.00 4 320000 53333", "82.35 32 2560000 12800", "null 0 0 null"]
+  expect lots("sort=yield") == "BAD SIX BIG NEW"
+  expect lots("sort=cost_per_piece") == "SIX BAD BIG NEW"
+  expect lots("sort=name") == "BAD BIG NEW SIX"
+  expect lots("min_checked=20") == "BAD BIG" and lots("min_checked=21") == "BIG"
+  expect lots("min_checked=0") == "BAD SIX BIG NEW" and lots("min_checked=1000000000") == ""
+  expect lots("lot=NONE") == ""
+}
+
+fn correct_a_crack_and_move_a_piece() {
+  id = admin().get("/pieces/SIX-1").int_at("checks.1.defects.0.id")
+  expect admin().patch("/defects/{id}", `{"origin":"machining","repair_cost":20000}`).status()
+    == 200
+  six = admin().get("/reports/comparison?by=lot&lot=SIX")
+  expect Station.all.map(station => six.json_at("items.0.caused.{station.name}")) == [
+    `{"defects":3,"cost":240000}`,
+    `{"defects":1,"cost":20000}`,
+    `{"defects":0,"cost":0}`,
+    `{"defects":0,"cost":0}`,
+  ]
+  expect six.int_at("items.0.cost_per_piece") == 43_333
+
+  expect admin().patch("/pieces/BAD-0", `{"lot":"NEW"}`).status() == 200
+  expect rows("by=lot", ["lot", "running_percent", "cost_per_piece"])
+    == ["NEW 0.00 80000", "BAD 42.10 46315", "SIX 50.00 43333", "BIG 82.35 12800"]
+}
+
+test "lots are ranked by their yield so far, before their pieces are finished" {
   set_time_limit(3m)
   with_server(() => {
     _ = add_defect_type("CRACK")
     work_big_lot()
     work_lot_of_six()
+    compare_four_lots()
+    correct_a_crack_and_move_a_piece()
   })
 }
 
@@ -109,7 +157,44 @@ test "a piece's week is the one in which it was registered" {
     move_clock(24h * 10)
     pass_at("MONDAY", [:drying])
 
-    expect rows("by=week", ["week", "pieces"]) == ["2026-12-28 2", "2027-01-04 1"]
-    expect rows("by=week&from=2027-01-01", ["week", "pieces"]) == ["2026-12-28 1", "2027-01-04 1"]
+    expect rows("by=week&sort=name", ["week", "pieces"]) == ["2026-12-28 2", "2027-01-04 1"]
+    expect rows("by=week&sort=name&from=2027-01-01", ["week", "pieces"])
+      == ["2026-12-28 1", "2027-01-04 1"]
+  })
+}
+
+test "ties go by model and then lot, byte for byte, and unchecked rows come last" {
+  // The test database sorts by bytes, but most in production go by a language, as these then do.
+  in_english: Sql = """
+    alter table piece alter model type text collate "en-x-icu",
+      alter lot type text collate "en-x-icu"
+    """
+  test_db.run(main.main, database.Migrations.steps, inserts: [in_english], () => {
+    for (model, lot) in [("A", "L9"), ("A", "L_1"), ("A", "L10"), ("A", "L-1"), ("B", "L-1")] {
+      _ = add_piece("{model}.{lot}", model, lot)
+      pass_at("{model}.{lot}", [:drying])
+    }
+
+    for lot in ["K1", "K2"] { _ = add_piece(lot, "A", lot) }
+    for query in ["limit=1", "limit=1&sort=cost_per_piece", "limit=7"] {
+      expect rows("by=lot&by=model&{query}", ["model", "lot"])
+        == ["A L-1", "A L10", "A L9", "A L_1", "B L-1", "A K1", "A K2"]
+    }
+
+    for model in ["A_", "A9"] { _ = add_piece(model, model) }
+    expect rows("by=model&sort=name&limit=1", ["model"]) == ["A", "A9", "A_", "B"]
+  })
+}
+
+test "rows tie if they show the same figure, though one is a fraction worse" {
+  with_server(() => {
+    _ = add_defect_type("CRACK")
+    for (lot, cost) in [("A", 10), ("B", 11)] {
+      serials = add_lot(lot, 2)
+      _ = inspect(serials[0], :drying, [fault("CRACK", :drying, cost)])
+      pass_at(serials[1], [:drying])
+    }
+
+    expect rows("by=lot&sort=cost_per_piece&limit=1", ["lot", "cost_per_piece"]) == ["A 5", "B 5"]
   })
 }

@@ -47,6 +47,14 @@ test "the comparison's own parameters are refused by name, and no other report t
       expect_refused("/reports/comparison?{query}", "by")
     }
 
+    for value in ["", "cost", "Name", "name&sort=yield"] {
+      expect_refused("{comparison}sort={value}", "sort")
+    }
+
+    for value in ["", "-1", "1000000001", "1.5", "many", "1&min_checked=2"] {
+      expect_refused("{comparison}min_checked={value}", "min_checked")
+    }
+
     expect_refused("/reports/causes?by=week", "by")
   })
 }
@@ -96,21 +104,24 @@ test "other routes still ignore a parameter that they don't take" {
 // ## Generated queries
 
 // Each filter's value leaves out the scene's only piece.
-table Known | value: Str   | is_filter: Bool {
-  model     | "NONE"       | true
-  lot       | "NONE"       | true
-  order_id  | "9"          | true
-  from      | "2030-01-01" | true
-  to        | "2020-01-01" | true
-  by        | "lot"        | false
-  limit     | "1"          | false
-  after     | ""           | false
+table Known   | value: Str   | is_filter: Bool {
+  model       | "NONE"       | true
+  lot         | "NONE"       | true
+  order_id    | "9"          | true
+  from        | "2030-01-01" | true
+  to          | "2020-01-01" | true
+  by          | "lot"        | false
+  limit       | "1"          | false
+  after       | ""           | false
+  sort        | "name"       | false
+  min_checked | "1"          | false
 }
 
 fn Known.is_taken_by(self, path: Str) -> Bool {
   match self {
     :by => path == "/reports/causes?" or path == comparison
     :limit | :after => path == "/reports/causes?" or path == comparison or path == "/pieces?"
+    :sort | :min_checked => path == comparison
     else => true
   }
 }
