@@ -181,6 +181,10 @@ test "ties go by model and then lot, byte for byte, and unchecked rows come last
         == ["A L-1", "A L10", "A L9", "A L_1", "B L-1", "A K1", "A K2"]
     }
 
+    next = admin().get("/reports/comparison?by=lot&limit=1").text_at("next")
+    expect admin().get("/reports/comparison?by=lot&sort=cost_per_piece&after={next}").status()
+      == 400
+
     for model in ["A_", "A9"] { _ = add_piece(model, model) }
     expect rows("by=model&sort=name&limit=1", ["model"]) == ["A", "A9", "A_", "B"]
   })

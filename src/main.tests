@@ -6,8 +6,8 @@ import keys
 import server/scenarios { Reply, move_clock }
 import ./line { Station }
 import ./scenes {
-  Person, add_defect_type, add_order, add_person, add_piece, admin, fault, inspect, server_keys,
-  set_checklist, with_server,
+  Person, add_defect_type, add_order, add_person, add_piece, admin, all_items, fault, inspect,
+  server_keys, set_checklist, with_server,
 }
 
 with scenarios
@@ -190,6 +190,7 @@ fn Model.act(edit self, action: Action) {
 // The actions come a day after the last piece, since a date picks pieces and not their checks.
 fn work(starts: [Start], actions: [Action]) -> Model {
   var model = Model {}, day = 0
+  move_clock(24h * 5)
   for code in type_codes { _ = add_defect_type(code) }
   for place in 0..4 { model.send_checklist(place) }
   for name in ["ann", "bo"] {
@@ -249,18 +250,18 @@ fn running_hundredths(pieces: [ModelPiece]) -> Int? {
   above / below
 }
 
-fn compare_yield(pieces: [ModelPiece], report: Reply) {
+fn compare_yield(pieces: [ModelPiece], report: Reply, prefix: Str = "") {
   clean = pieces.filter(piece => piece.defects.is_empty())
-  expect report.int_at("pieces") == pieces.size
-  expect report.int_at("pending") == clean.count(piece => piece.at < 4)
-  compare_share(report, "", clean.count(piece => piece.at == 4), pieces.size - clean.size)
-  expect report.json_at("running_percent")
+  expect report.int_at("{prefix}pieces") == pieces.size
+  expect report.int_at("{prefix}pending") == clean.count(piece => piece.at < 4)
+  compare_share(report, prefix, clean.count(piece => piece.at == 4), pieces.size - clean.size)
+  expect report.json_at("{prefix}running_percent")
     == (running_hundredths(pieces).map(hundredths => two_places(hundredths)) else "null")
 
   for place in 0..4 {
     kept = pieces.filter(piece => piece.defects.all(defect => defect.caught_at != place))
     passed = kept.count(piece => piece.at > place)
-    compare_share(report, "stations.{place}.", passed, pieces.size - kept.size)
+    compare_share(report, "{prefix}stations.{place}.", passed, pieces.size - kept.size)
   }
 }
 
@@ -339,6 +340,97 @@ fn compare_causes(pieces: [ModelPiece], by_model: Bool, by_lot: Bool, report: Re
   expect List.filled_by(count, i => -report.int_at("items.{i}.cost")).is_sorted()
 }
 
+// A part that the comparison isn't split by is empty.
+data RowName { week: Text, model: Text, lot: Text }
+data ModelRow { name: RowName, pieces: List<ModelPiece> }
+
+fn ModelRow.checked(self) -> Int {
+  @pieces.count(piece => piece.at > 0 or not piece.defects.is_empty())
+}
+
+fn ModelRow.cost_per_piece(self) -> Int? {
+  if @checked() == 0 { return none }
+  @pieces.sum(piece => piece.defects.sum(defect => defect.cost)) / @checked()
+}
+
+fn rows_of(pieces: [ModelPiece], split: Str, sort: Str) -> List<ModelRow> {
+  var named = Map<RowName, List<ModelPiece>>()
+  for piece in pieces {
+    monday = if piece.day < 2 { "2027-03-01" } else { "2027-03-08" }
+    name = RowName {
+      week: if split.contains("week") { monday } else { "" },
+      model: if split.contains("model") { "M{piece.labels.model}" } else { "" },
+      lot: if split.contains("lot") { "L{piece.labels.lot}" } else { "" },
+    }
+
+    named.get_or_insert(name, []).push(piece)
+  }
+
+  named.map((name, own) => ModelRow { name, pieces: own }).sorted_by(row => {
+    figure = match sort {
+      "yield" => running_hundredths(row.pieces)
+      "cost_per_piece" => row.cost_per_piece().map(cost => -cost)
+      else => none
+    }
+
+    (figure is none, figure else 0, row.name.week[..], row.name.model[..], row.name.lot[..])
+  })
+}
+
+fn compare_rows(rows: [ModelRow], report: Reply) {
+  expect report.int_at("items.size") == rows.size
+  page = json.parse(report.body)
+  for i, row in rows {
+    expect ["week", "model", "lot"].map(part => page.at("items").item(i).get(part)?.text() else "")
+      == [row.name.week, row.name.model, row.name.lot]
+    compare_yield(row.pieces, report, "items.{i}.")
+
+    defects = row.pieces.flat_map(piece => piece.defects)
+    expect report.int_at("items.{i}.checked") == row.checked()
+    expect report.int_at("items.{i}.defects") == defects.size
+    expect report.int_at("items.{i}.cost") == defects.sum(defect => defect.cost)
+    expect page.at("items").item(i).at("cost_per_piece").opt_int() == row.cost_per_piece()
+    for place, station in Station.all {
+      expect report.json_at("items.{i}.caused.{station.name}")
+        == total_of(defects.filter(defect => defect.origin == place))
+    }
+  }
+}
+
+// This asks nothing of the model.
+fn expect_rows_add_up(comparison: Reply, yield_report: Reply, escapes: Reply) {
+  for path in ["pieces", "first_pass", "failed", "pending"] {
+    expect sum_of(comparison, path) == yield_report.int_at(path)
+  }
+
+  for path in ["defects", "cost"] {
+    expect sum_of(comparison, path) == escapes.int_at("total.{path}")
+    for place, station in Station.all {
+      expect sum_of(comparison, "caused.{station.name}.{path}")
+        == escapes.int_at("stations.{place}.caused.{path}")
+    }
+  }
+}
+
+fn sum_of(list: Reply, path: Str) -> Int {
+  List.filled_by(list.int_at("items.size"), i => list.int_at("items.{i}.{path}")).sum()
+}
+
+fn Model.compare_orders(self, split: Str) {
+  for sort in ["yield", "cost_per_piece", "name"] {
+    (rows, target) = (rows_of(@pieces, split, sort), "/reports/comparison?{split}&sort={sort}")
+    report = admin().get(target)
+    compare_rows(rows, report)
+    expect all_items("{target}&limit=1")
+      == List.filled_by(rows.size, i => report.json_at("items.{i}"))
+  }
+
+  for least in 1..=2 {
+    rows = rows_of(@pieces, split, "yield").filter(row => row.checked() >= least)
+    compare_rows(rows, admin().get("/reports/comparison?{split}&min_checked={least}"))
+  }
+}
+
 fn Filter.picks(self, piece: ModelPiece) -> Bool {
   (@model is none or @model == piece.labels.model)
     and (@lot is none or @lot == piece.labels.lot)
@@ -346,14 +438,14 @@ fn Filter.picks(self, piece: ModelPiece) -> Bool {
     and (@from else 0) <= piece.day <= (@to else 3)
 }
 
-// The clock starts on 2027-03-01.
+// The work starts on Saturday 2027-03-06.
 fn Model.query(self, filter: Filter) -> Text {
   var parts = List<Text>()
   if filter.model is some(model) { parts.push("model=M{model}") }
   if filter.lot is some(lot) { parts.push("lot=L{lot}") }
   if filter.order is some(order) { parts.push("order_id={@order_ids[order]}") }
-  if filter.from is some(day) { parts.push("from=2027-03-0{day + 1}") }
-  if filter.to is some(day) { parts.push("to=2027-03-0{day + 1}") }
+  if filter.from is some(day) { parts.push("from=2027-03-0{day + 6}") }
+  if filter.to is some(day) { parts.push("to=2027-03-0{day + 6}") }
   parts.join("&")
 }
 
@@ -364,12 +456,21 @@ fn Model.compare_reports(self, filter: Filter) {
       expect admin().get("/reports/{name}?{query}").status() == 400
     }
 
+    expect admin().get("/reports/comparison?{query}&by=lot").status() == 400
     return
   }
 
   pieces = @pieces.filter(piece => filter.picks(piece))
-  compare_yield(pieces, admin().get("/reports/yield?{query}"))
-  compare_escapes(pieces, admin().get("/reports/escapes?{query}"))
+  yield_report = admin().get("/reports/yield?{query}")
+  escapes = admin().get("/reports/escapes?{query}")
+  compare_yield(pieces, yield_report)
+  compare_escapes(pieces, escapes)
+  for split in ["by=model", "by=lot&by=week"] {
+    comparison = admin().get("/reports/comparison?{query}&{split}")
+    compare_rows(rows_of(pieces, split, "yield"), comparison)
+    expect_rows_add_up(comparison, yield_report, escapes)
+  }
+
   for split in ["", "by=model", "by=lot", "by=model&by=lot"] {
     report = admin().get("/reports/causes?{query}&{split}")
     compare_causes(pieces, split.contains("model"), split.contains("lot"), report)
@@ -416,6 +517,7 @@ fn Model.compare_all(self, combined: Filter) {
     combined,
   ]
   for filter in filters { @compare_reports(filter) }
+  for split in ["by=lot", "by=week", "by=lot&by=model&by=week"] { @compare_orders(split) }
   for order in 0..2 { @compare_final_inspections(order) }
 
   // Whatever the model let through, every scrapped piece has a defect to charge.
