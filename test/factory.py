@@ -4,7 +4,6 @@ request and query, endless repairs, a long history and a crowd of slow reports.
 
 PIECES sets the length of that history.
 """
-import http.client
 import json
 import os
 import subprocess
@@ -13,58 +12,9 @@ import uuid
 from concurrent.futures import ThreadPoolExecutor
 from datetime import datetime
 
-STATIONS = ["drying", "machining", "assembly", "finishing"]
-TOKEN = uuid.uuid4().hex
+from served import STATIONS, add_piece, call, check, crack, send, server, timed
+
 PIECES = int(os.environ.get("PIECES", 50_000))
-
-
-def send(method, path, body=None, token=TOKEN):
-    connection = http.client.HTTPConnection("127.0.0.1", int(os.environ["PORT"]), timeout=60)
-    headers = {
-        "authorization": f"Bearer {token}",
-        "content-type": "application/json",
-        "idempotency-key": uuid.uuid4().hex,
-    }
-    connection.request(method, path, None if body is None else json.dumps(body), headers)
-    reply = connection.getresponse()
-    text = reply.read()
-    connection.close()
-    return reply.status, text
-
-
-def call(method, path, body=None, status=200):
-    got, text = send(method, path, body)
-    assert got == status, (method, path, got, text)
-    return json.loads(text)
-
-
-def timed(path):
-    began = time.monotonic()
-    reply = call("GET", path)
-    print(f"{time.monotonic() - began:.2f} s: {path}")
-    return reply
-
-
-def add_piece(serial, lot):
-    call("POST", "/pieces", {"serial": serial, "model": "CHAIR", "lot": lot}, 201)
-
-
-def check(serial, station, defects, status=201):
-    body = {"station": station, "defects": defects}
-    return call("POST", f"/pieces/{serial}/checks", body, status)
-
-
-def crack(cost):
-    return {"defect_type": "CRACK", "origin": "drying", "repair_cost": cost}
-
-
-def wait_for_server():
-    for _ in range(600):
-        try:
-            return call("GET", "/defect-types")
-        except ConnectionError:
-            time.sleep(0.1)
-    raise SystemExit("the server didn't start")
 
 
 def busy_shift():
@@ -205,22 +155,14 @@ def crowd_of_reports(path):
         assert all(report.result() == reports[0].result() for report in reports)
 
 
-with open("server.log", "w") as log:
-    settings = {**os.environ, "ADMIN_TOKEN": TOKEN}
-    server = subprocess.Popen([os.environ["PROGRAM"]], env=settings, stdout=log, stderr=log)
-    try:
-        wait_for_server()
-        call("POST", "/defect-types", {"code": "CRACK", "name": "Nứt đầu gỗ"}, 201)
-        call("PUT", "/checklists/drying", {"defect_types": ["CRACK"]})
-        busy_shift()
-        crowd_at_one_piece()
-        revoke_a_thief()
-        largest_check()
-        largest_query()
-        endless_repairs()
-        long_history()
-        for name in ["escapes", "causes", "yield"]:
-            crowd_of_reports(f"/reports/{name}")
-    finally:
-        server.terminate()
-        server.wait()
+with server():
+    call("PUT", "/checklists/drying", {"defect_types": ["CRACK"]})
+    busy_shift()
+    crowd_at_one_piece()
+    revoke_a_thief()
+    largest_check()
+    largest_query()
+    endless_repairs()
+    long_history()
+    for name in ["escapes", "causes", "yield"]:
+        crowd_of_reports(f"/reports/{name}")
