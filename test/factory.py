@@ -91,8 +91,9 @@ def largest_query():
     for path in ["/reports/yield", "/reports/escapes", "/reports/causes", "/pieces"]:
         assert call("GET", f"{path}?{'&' * 31_000}lott=L7", status=400)["field"] == "lott"
     splits = "by=lot&" * 4400
-    assert call("GET", f"/reports/causes?{splits}lott=L7", status=400)["field"] == "lott"
-    assert call("GET", f"/reports/causes?{splits}lot=NONE")["items"] == []
+    for path in ["/reports/causes", "/reports/comparison"]:
+        assert call("GET", f"{path}?{splits}lott=L7", status=400)["field"] == "lott"
+        assert call("GET", f"{path}?{splits}lot=NONE")["items"] == []
 
 
 def endless_repairs():
@@ -141,18 +142,24 @@ def long_history():
     assert len(timed("/pieces")["items"]) == 500
 
 
-def crowd_of_reports(path):
+def crowd_of_reports(*paths):
     """An inspector works while 40 reports run, which a lock on their table makes slow."""
     psql = ["psql", "-qAt", "-v", "ON_ERROR_STOP=1", os.environ["DATABASE_URL"]]
     with ThreadPoolExecutor(41) as callers:
         with subprocess.Popen(psql, stdin=subprocess.PIPE, stdout=subprocess.PIPE, text=True) as lock:
             print("begin; lock table piece_check; select 'locked';", file=lock.stdin, flush=True)
             assert lock.stdout.readline() == "locked\n"
-            reports = [callers.submit(call, "GET", f"{path}?lot=SHIFT") for _ in range(40)]
+            targets = [f"{path}lot=SHIFT" for path in paths] * (40 // len(paths))
+            reports = [callers.submit(call, "GET", target) for target in targets]
             time.sleep(1)
             callers.submit(add_piece, uuid.uuid4().hex.upper(), "CROWD").result(timeout=3)
             assert not any(report.done() for report in reports)
-        assert all(report.result() == reports[0].result() for report in reports)
+
+            waiting = "select count(*) from pg_locks where relation = 'piece_check'::regclass and not granted;"
+            print(waiting, file=lock.stdin, flush=True)
+            assert lock.stdout.readline() == "4\n"
+        assert all(report.result() == reports[at % len(paths)].result()
+                   for at, report in enumerate(reports))
 
 
 with server():
@@ -165,4 +172,5 @@ with server():
     endless_repairs()
     long_history()
     for name in ["escapes", "causes", "yield"]:
-        crowd_of_reports(f"/reports/{name}")
+        crowd_of_reports(f"/reports/{name}?")
+    crowd_of_reports("/reports/yield?", "/reports/comparison?by=lot&")
