@@ -20,6 +20,30 @@ pub data Figures {
 pub Figures is Json { writes_null = true }
 
 pub fn of(groups: [yields.Group], charges: [Charge]) -> Figures {
+  claim result.yield_report.value == yields.of(groups)
+  claim result.checked == groups.sum(group => if group.checks.size > 0 { group.pieces } else { 0 })
+  claim result.defects == charges.sum(charge => charge.defects)
+  claim result.cost == charges.sum(charge => charge.cost)
+
+  // Each station is charged what began there, and nothing is lost or charged twice.
+  spec caused = result.caused
+  claim is_total_from(caused.drying, charges, :drying)
+  claim is_total_from(caused.machining, charges, :machining)
+  claim is_total_from(caused.assembly, charges, :assembly)
+  claim is_total_from(caused.finishing, charges, :finishing)
+  claim result.cost
+    == caused.drying.cost + caused.machining.cost + caused.assembly.cost + caused.finishing.cost
+  claim result.defects
+    == caused.drying.defects
+      + caused.machining.defects
+      + caused.assembly.defects
+      + caused.finishing.defects
+
+  claim match result.cost_per_piece {
+    none => result.checked == 0
+    some(each) => 0 <= result.cost - each * result.checked < result.checked
+  }
+
   checked = groups.sum(group => if group.checks.is_empty() { 0 } else { group.pieces })
   cost = charges.sum(charge => charge.cost)
   Figures {
@@ -42,4 +66,9 @@ fn charged_to(charges: [Charge], station: Station) -> Total {
     defects: charges.sum(charge => if charge.origin == station { charge.defects } else { 0 }),
     cost: charges.sum(charge => if charge.origin == station { charge.cost } else { 0 }),
   }
+}
+
+spec fn is_total_from(total: Total, charges: [Charge], origin: Station) -> Bool {
+  total.defects == charges.sum(charge => if charge.origin == origin { charge.defects } else { 0 })
+    and total.cost == charges.sum(charge => if charge.origin == origin { charge.cost } else { 0 })
 }

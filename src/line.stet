@@ -114,7 +114,15 @@ pub fn outcome_at(checks: [Check], station: Station) -> Outcome {
   if has_pass(checks, station) { :first_pass } else { :pending }
 }
 
+pub spec fn was_rejected_before(checks: [Check], station: Station) -> Bool {
+  any check in checks {
+    Int(check.station) < Int(station) and check.verdict != :passed
+  }
+}
+
 pub fn failed_before(checks: [Check], station: Station) -> Bool {
+  claim result == was_rejected_before(checks, station)
+
   checks.any(check => check.station.is_before(station) and check.verdict != :passed)
 }
 

@@ -3,6 +3,7 @@ import big
 import json { Json }
 import ./line {
   Check, Outcome, Station, had_defect, passed_everywhere, was_passed_at, was_rejected_at,
+  was_rejected_before,
 }
 
 // So many pieces had the same checks. A year's pieces make few groups, since most go the same way.
@@ -26,9 +27,15 @@ pub fn percent(first_pass: Int, failed: Int) -> Percent? {
 // The yield so far: the product of the shares that the stations passed, each of the pieces that
 // came to it with no defect. Returns none if no piece has been checked.
 fn running_percent(groups: [Group]) -> Percent? {
+  claim is_running_percent(result, groups)
+
   // The product of four counts soon outgrows an Int.
   var above = big.Integer.from_int(10_000), below = big.Integer.from_int(1), is_checked = false
-  for station in Station.all {
+  for at, station in Station.all {
+    invariant above.value() == 10_000 * kept_product(groups, at)
+    invariant below.value() == seen_product(groups, at)
+    invariant is_checked == Station.all[..at].any(done => seen_at(groups, done) > 0)
+
     passed = count_clean_at(groups, station, :first_pass)
     checked = passed + count_clean_at(groups, station, :failed)
     if checked == 0 { continue }
@@ -38,12 +45,15 @@ fn running_percent(groups: [Group]) -> Percent? {
   }
 
   if not is_checked { return none }
-  division = above.div_rem_floor(below) else panic("no station that checked nothing is counted")
+  division = above.div_rem_floor(below) else panic("each share is of at least one piece")
   Percent.units(division.quotient.to_int() else panic("no share is over 1"))
 }
 
 // Leaves out the pieces that an earlier station failed.
 fn count_clean_at(groups: [Group], station: Station, wanted: Outcome) -> Int {
+  claim if wanted == :first_pass { result == kept_at(groups, station) }
+  claim if wanted == :failed { result == lost_at(groups, station) }
+
   groups.sum(group => {
     is_clean = not line.failed_before(group.checks, station)
     if is_clean and line.outcome_at(group.checks, station) == wanted { group.pieces } else { 0 }
@@ -79,6 +89,12 @@ pub fn of(groups: [Group]) -> Yield {
   claim result.pieces == groups.sum(group => group.pieces)
   claim result.first_pass + result.failed + result.pending == result.pieces
   claim result.percent == percent(result.first_pass, result.failed)
+  claim (result.percent is none) == (result.first_pass + result.failed == 0)
+  claim if result.percent is some(share) {
+    share.units == 10_000 * result.first_pass / (result.first_pass + result.failed)
+  }
+
+  claim is_running_percent(result.running_percent, groups)
 
   claim result.stations.size == 4
   claim every at, row in result.stations { Int(row.station) == at and is_own_yield(row, groups) }
@@ -144,6 +160,252 @@ pub proof fn no_station_is_below_the_line(groups: [Group], row: StationYield) {
   claim row.failed <= report.failed and row.first_pass >= report.first_pass
 
   prove is_own_yield(row, groups)
+}
+
+// ## What the yield so far means
+
+// The pieces that came to the station with no defect, and that it passed at the first attempt.
+spec fn kept_at(groups: [Group], station: Station) -> Int {
+  groups.sum(group => {
+    is_kept = was_passed_at(group.checks, station) and not was_rejected_at(group.checks, station)
+    if is_kept and not was_rejected_before(group.checks, station) { group.pieces } else { 0 }
+  })
+}
+
+// Those that came to it with no defect, and that it failed.
+spec fn lost_at(groups: [Group], station: Station) -> Int {
+  groups.sum(group => {
+    is_lost = was_rejected_at(group.checks, station)
+    if is_lost and not was_rejected_before(group.checks, station) { group.pieces } else { 0 }
+  })
+}
+
+spec fn seen_at(groups: [Group], station: Station) -> Int {
+  kept_at(groups, station) + lost_at(groups, station)
+}
+
+// These two are the product of the first so many stations' shares, as a fraction.
+spec fn kept_product(groups: [Group], stations: Int) -> Int {
+  claim result >= 0
+
+  if not (1 <= stations <= 4) { return 1 }
+  last = Station.all[stations - 1]
+  earlier = kept_product(groups, stations - 1)
+  if seen_at(groups, last) == 0 { earlier } else { earlier * kept_at(groups, last) }
+}
+
+spec fn seen_product(groups: [Group], stations: Int) -> Int {
+  claim result >= 1
+
+  if not (1 <= stations <= 4) { return 1 }
+  last = Station.all[stations - 1]
+  earlier = seen_product(groups, stations - 1)
+  if seen_at(groups, last) == 0 { earlier } else { earlier * seen_at(groups, last) }
+}
+
+spec fn is_running_percent(running: Percent?, groups: [Group]) -> Bool {
+  is_unchecked = every station in Station.all { seen_at(groups, station) == 0 }
+  match running {
+    none => is_unchecked
+    some(share) =>
+      not is_unchecked and share.units == 10_000 * kept_product(groups, 4) / seen_product(groups, 4)
+  }
+}
+
+spec fn checked_in(groups: [Group]) -> Int {
+  groups.sum(group => if group.checks.size > 0 { group.pieces } else { 0 })
+}
+
+// The database holds every piece to this.
+spec fn skips_no_station(groups: [Group]) -> Bool {
+  every group in groups {
+    every check in group.checks {
+      every earlier: Station {
+        if Int(earlier) < Int(check.station) { was_passed_at(group.checks, earlier) }
+      }
+    }
+  }
+}
+
+// ## What the yield so far promises
+
+pub proof fn running_percent_hides_no_failure(groups: [Group]) {
+  claim if of(groups) returns report {
+    if report.running_percent is some(running) { (running.units >= 10_000) == (report.failed == 0) }
+  }
+
+  failures_add_up(groups)
+  product_is_whole(groups, 4)
+  whole_only_if_equal(kept_product(groups, 4), seen_product(groups, 4))
+}
+
+pub proof fn running_percent_begins_at_the_first_check(groups: [Group]) {
+  claim if of(groups) returns report {
+    (report.running_percent is none) == (checked_in(groups) == 0)
+  }
+
+  checked_pieces_are_seen(groups)
+}
+
+pub proof fn running_percent_is_never_below(groups: [Group]) {
+  require skips_no_station(groups)
+  claim if of(groups) returns report {
+    if report.percent is some(settled) {
+      report.running_percent is some(running) and running.units >= settled.units
+    }
+  }
+
+  claim if of(groups) returns report {
+    if report.pending == 0 { report.running_percent == report.percent }
+  }
+
+  spec first_pass = kept_at(groups, :finishing)
+  spec settled = first_pass + lost_in(groups, 4)
+  failures_add_up(groups)
+  outcomes_add_up(groups)
+  finishing_keeps_first_passes(groups)
+  product_is_at_least(groups, 4, first_pass)
+  if settled > 0 {
+    rounding_keeps_order(kept_product(groups, 4), seen_product(groups, 4), first_pass, settled)
+    if pending_in(groups) == 0 {
+      rounding_keeps_order(first_pass, settled, kept_product(groups, 4), seen_product(groups, 4))
+    }
+  } else {
+    next_sees_those_kept(groups, :drying, :machining)
+    next_sees_those_kept(groups, :machining, :assembly)
+    next_sees_those_kept(groups, :assembly, :finishing)
+  }
+}
+
+// ## Lemmas
+
+spec fn lost_in(groups: [Group], stations: Int) -> Int {
+  claim result >= 0
+
+  if not (1 <= stations <= 4) { return 0 }
+  lost_in(groups, stations - 1) + lost_at(groups, Station.all[stations - 1])
+}
+
+spec fn pending_in(groups: [Group]) -> Int {
+  groups.sum(group => if passed_everywhere(group.checks) or had_defect(group.checks) {
+    0
+  } else {
+    group.pieces
+  })
+}
+
+proof fn checked_pieces_are_seen(groups: [Group]) {
+  claim every station: Station { 0 <= seen_at(groups, station) <= checked_in(groups) }
+  claim checked_in(groups)
+    <= seen_at(groups, :drying)
+      + seen_at(groups, :machining)
+      + seen_at(groups, :assembly)
+      + seen_at(groups, :finishing)
+
+  if groups.last() is some(last) {
+    checked_pieces_are_seen(groups[..groups.size - 1])
+    if last.checks.size > 0 {
+      prove was_passed_at(last.checks, last.checks[0].station) or had_defect(last.checks)
+    }
+  }
+}
+
+proof fn outcomes_add_up(groups: [Group]) {
+  claim groups.sum(group => group.pieces)
+    == pending_in(groups)
+      + groups.sum(group => if had_defect(group.checks) { group.pieces } else { 0 })
+      + groups.sum(group => {
+        if passed_everywhere(group.checks) and not had_defect(group.checks) {
+          group.pieces
+        } else {
+          0
+        }
+      })
+}
+
+proof fn whole_only_if_equal(above: Int, below: Int) {
+  require 0 <= above <= below and below >= 1
+  claim (10_000 * above / below >= 10_000) == (above == below)
+}
+
+proof fn rounding_keeps_order(above: Int, below: Int, part: Int, whole: Int) {
+  require above >= 0 and below >= 1 and part >= 0 and whole >= 1
+  require above * whole >= part * below
+  claim 10_000 * above / below >= 10_000 * part / whole
+}
+
+proof fn failures_add_up(groups: [Group]) {
+  claim lost_in(groups, 4)
+    == lost_at(groups, :drying)
+      + lost_at(groups, :machining)
+      + lost_at(groups, :assembly)
+      + lost_at(groups, :finishing)
+  claim groups.sum(group => if had_defect(group.checks) { group.pieces } else { 0 })
+    == lost_at(groups, :drying)
+      + lost_at(groups, :machining)
+      + lost_at(groups, :assembly)
+      + lost_at(groups, :finishing)
+}
+
+proof fn product_is_whole(groups: [Group], stations: Int) {
+  require 0 <= stations <= 4
+  claim kept_product(groups, stations) <= seen_product(groups, stations)
+  claim (kept_product(groups, stations) == seen_product(groups, stations))
+    == (lost_in(groups, stations) == 0)
+
+  if stations > 0 { product_is_whole(groups, stations - 1) }
+}
+
+// A piece that a station kept is seen by the next, or is still pending.
+proof fn next_sees_those_kept(groups: [Group], station: Station, next: Station) {
+  require skips_no_station(groups) and Int(next) == Int(station) + 1
+  claim seen_at(groups, next)
+    <= kept_at(groups, station)
+    <= seen_at(groups, next) + pending_in(groups)
+}
+
+proof fn finishing_keeps_first_passes(groups: [Group]) {
+  require skips_no_station(groups)
+  claim kept_at(groups, :finishing) == groups.sum(group => {
+    if passed_everywhere(group.checks) and not had_defect(group.checks) { group.pieces } else { 0 }
+  })
+}
+
+// `settled` stands for the pieces that these stations kept, and that aren't pending.
+proof fn product_is_at_least(groups: [Group], stations: Int, settled: Int) {
+  require skips_no_station(groups) and 1 <= stations <= 4
+  require 0 <= settled <= kept_at(groups, Station.all[stations - 1])
+
+  spec left = kept_product(groups, stations) * (settled + lost_in(groups, stations))
+  spec right = settled * seen_product(groups, stations)
+  claim left >= right
+  claim if pending_in(groups) == 0 and settled == kept_at(groups, Station.all[stations - 1]) {
+    left == right
+  }
+
+  spec last = Station.all[stations - 1]
+  if stations > 1 {
+    next_sees_those_kept(groups, Station.all[stations - 2], last)
+    product_is_at_least(groups, stations - 1, settled + lost_at(groups, last))
+  }
+
+  one_more_share(
+    kept_product(groups, stations - 1),
+    seen_product(groups, stations - 1),
+    lost_in(groups, stations - 1),
+    kept_at(groups, last),
+    lost_at(groups, last),
+    settled,
+  )
+}
+
+proof fn one_more_share(above: Int, below: Int, earlier: Int, kept: Int, lost: Int, settled: Int) {
+  require 0 <= settled <= kept and lost >= 0 and below >= 1
+  require above * (settled + lost + earlier) >= (settled + lost) * below
+  claim above * kept * (settled + lost + earlier) >= settled * (below * (kept + lost))
+  claim if settled == kept and above * (settled + lost + earlier) == (settled + lost) * below {
+    above * kept * (settled + lost + earlier) == settled * (below * (kept + lost))
+  }
 }
 
 expect percent(0, 0) is none
