@@ -236,7 +236,6 @@ pub proof fn running_percent_hides_no_failure(groups: [Group]) {
 
   failures_add_up(groups)
   product_is_whole(groups, 4)
-  whole_only_if_equal(kept_product(groups, 4), seen_product(groups, 4))
 }
 
 pub proof fn running_percent_begins_at_the_first_check(groups: [Group]) {
@@ -321,11 +320,6 @@ proof fn outcomes_add_up(groups: [Group]) {
           0
         }
       })
-}
-
-proof fn whole_only_if_equal(above: Int, below: Int) {
-  require 0 <= above <= below and below >= 1
-  claim (10_000 * above / below >= 10_000) == (above == below)
 }
 
 proof fn rounding_keeps_order(above: Int, below: Int, part: Int, whole: Int) {
