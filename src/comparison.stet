@@ -46,10 +46,13 @@ fn report_comparison(
   rows = tallies(inspector, picked, choices.by).where("checked >= {choices.min_checked}")
 
   // A page's order is all ascending or all descending, and only ascending puts null last.
+  //
+  // For a last page, the library runs the query again to look for rows whose first key is null.
+  // With a constant there, Postgres knows that there are none, and doesn't count every piece twice.
   order: sql.Order<Tally> = match choices.sort {
-    :yield => "running_hundredths, week, model, lot"
-    :cost_per_piece => "minus_cost_per_piece, week, model, lot"
-    :name => "week, model, lot"
+    :yield => "zero, running_hundredths, week, model, lot"
+    :cost_per_piece => "zero, minus_cost_per_piece, week, model, lot"
+    :name => "zero, week, model, lot"
   }
 
   page = reports.in_turn(tx => tx.page<Tally>(rows, order, paging.page()))
@@ -61,6 +64,7 @@ fn report_comparison(
 // `histories` and `pieces` run side by side, and so do the other three lists, which a row with no
 // defects doesn't have.
 data Tally is Row {
+  zero: Int,
   name: Name,
   checked: Int,
   running_hundredths: Int?,
@@ -133,7 +137,7 @@ fn tallies(inspector: Inspector, picked: sql.Rows<Pieces>, by: [Dimension]) -> s
     from {picked}
     """
   """
-    select model, lot, week,
+    select 0 as zero, model, lot, week,
       coalesce(sum(pieces) filter (where reached >= 1), 0) as checked,
       div(
         10000::numeric
