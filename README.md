@@ -1,6 +1,6 @@
 # First-pass yield
 
-An HTTP service for a furniture factory. Inspectors record each piece's checks at drying, machining, assembly and finishing. Supervisors see how many pieces passed without rework, where defects arose against where they were caught, and which causes cost most. Buyers see their own orders' final inspections. NOTES.md has the finer rules.
+An HTTP service for a furniture factory. Inspectors record each piece's checks at drying, machining, assembly and finishing. Supervisors see how many pieces passed without rework, where defects arose against where they were caught, which causes cost most, and how lots, models and weeks compare. Buyers see their own orders' final inspections. NOTES.md has the finer rules.
 
 ## Running it
 
@@ -34,6 +34,7 @@ This follows a chair whose crack began in drying, and was only caught in machini
     api /reports/yield                     # one failed piece, though it shipped
     api /reports/escapes                   # drying is charged 85,000 đồng, and missed one defect
     api '/reports/causes?by=model&by=lot'
+    api '/reports/comparison?by=lot'       # the lot with the lowest yield so far comes first
     api /orders/$order/final-inspections   # one pass at finishing
 
 ## Routes
@@ -51,6 +52,7 @@ The roles are buyer, inspector, supervisor and admin, and each may also do what 
 | `GET /defect-types`, `GET /checklists/:station` | inspector | |
 | `GET /reports/yield`, `GET /reports/escapes` | supervisor | Filters |
 | `GET /reports/causes` | supervisor | Filters, and optionally `by=model`, `by=lot` or both |
+| `GET /reports/comparison` | supervisor | Filters, `by` once or more with `model`, `lot` or `week`, and optionally `sort` and `min_checked` |
 | `POST /defect-types` | supervisor | `code`, `name` |
 | `PUT /checklists/:station` | supervisor | `defect_types` |
 | `POST /orders` | supervisor | `buyer_id`, `reference` |
@@ -63,7 +65,9 @@ The roles are buyer, inspector, supervisor and admin, and each may also do what 
 
 The filters are `model`, `lot`, `order_id`, and the dates `from` and `to`. A list has up to 500 `items`, or `limit` of them, and passing its `next` as `after` gets the next page.
 
-The three reports and `GET /pieces` answer 400, with the parameter's name in `field`, if a filter has no value or the route doesn't take a parameter by that exact name. So leave a form's blank fields out of the query. 401 and 403 come first, and an empty `after` asks for the first page. Other routes ignore a parameter that they don't take.
+The four reports and `GET /pieces` answer 400, with the parameter's name in `field`, if a filter has no value or the route doesn't take a parameter by that exact name. So leave a form's blank fields out of the query. 401 and 403 come first, and an empty `after` asks for the first page. Other routes ignore a parameter that they don't take.
+
+The yield report's `percent` covers the pieces that have passed or failed, so it reads 0 while a batch's good pieces are still on the line. Its `running_percent` is the yield so far, from the share that each station has passed.
 
 The escapes report has a row for each station:
 
@@ -75,6 +79,18 @@ The escapes report has a row for each station:
 | `missed` | Defects that got past this station, and were on its checklist |
 | `not_on_checklist` | The others that got past it, for which it isn't blamed |
 
+The comparison is a list, with a row for each combination of what `by` names. A row has every field of the yield report for its pieces, and these:
+
+| Field | What it holds |
+|-|-|
+| `model`, `lot`, `week` | Each is there only if the report is split by it. A week is its Monday's date |
+| `checked` | The pieces that have at least one check |
+| `defects`, `cost` | Their totals, after any corrections |
+| `caused` | The same for each station by name, as the escapes report charges them |
+| `cost_per_piece` | `cost` divided by `checked`, rounded down, or null if `checked` is 0 |
+
+`sort` is `yield` (the default, lowest `running_percent` first), `cost_per_piece` (highest first) or `name`. `min_checked`, from 0 to a billion, leaves out the rows with fewer `checked`. A missing `by`, or an empty or invalid value of any of the three, gets 400 with that name in `field`.
+
 ## What's proved, and what's tested
 
 ### Proved
@@ -84,6 +100,8 @@ These hold of the functions that decide and add up, for any checks and defects t
 - A check passes only if it found no defect. A piece is a first-time pass exactly when all four stations passed it and none of its checks failed.
 - A scrapping with no defect gets its verdict exactly when the piece's latest check is that station's, and sent it for repair. So that station had already failed the piece. Reading the checks in order, and saving the scrapping, are only tested.
 - A piece with any number of failed checks is one failed piece, and every piece is counted once. The yield shows 100% only if no piece failed.
+- `running_percent` is the exact product of the stations' shares, rounded down once. It's null exactly when no piece has been checked, and otherwise 100 exactly when none failed. If no piece skipped a station, which the database checks, it's never below `percent`, and equals it when no piece is pending.
+- A comparison's row has the same yield as the yield report gives for the same checks. Its `checked`, its totals, each station's charge and its `cost_per_piece` are exact, and the four charges add up to the totals. Finding a row's checks and defects, and that each piece is in one row, are only tested.
 - A station's own yield counts exactly the pieces that it passed at once, and those that it failed. It never has more failures than the whole line, or fewer first-time passes.
 - Each station is charged exactly the defects that began there and their cost, and the four charges add up to the total. Each cell of the table has the count and the cost for its origin and its column.
 - `by_distance` has each defect once, at the distance that it traveled. Each mean distance is the true mean, to the nearest hundredth.
@@ -105,9 +123,13 @@ The proofs stop at those functions. They don't cover the SQL that picks and grou
 
 The rules on the order of checks and on blame are checked as a row is added, so they weren't run on rows from before their migrations. Truncating those tables is refused too, but nothing stops the database's owner from dropping a rule.
 
+### Checked on every comparison
+
+Postgres works out `checked`, `running_percent` and `cost_per_piece` for itself, to pick and sort the rows. If those of a row on the page differ from the proved ones that it would show, the request gets 500.
+
 ### Only tested
 
-- **The SQL behind the reports, and the ranking of causes.** Generated work passes, repairs and moves pieces, scraps them with and without new defects, changes checklists and corrects defects. Every figure of the three reports is then compared with a plain model, under each filter and each split.
+- **The SQL behind the reports, and the order of causes and of a comparison's rows.** Generated work passes, repairs and moves pieces, scraps them with and without new defects, changes checklists and corrects defects. Every figure of the four reports is then compared with a plain model, under each filter, with each split of the causes and five of the comparison's seven. A comparison's rows also have to add up to the yield and escapes reports, and come in the same order a page at a time.
 - **That a report or a list of pieces ignores no part of its query.** src/queries.tests sends each parameter to each of those routes, spelled rightly and wrongly, with and without a value.
 - **What a buyer sees.** src/privacy.tests plays three scenes with and without a secret: what happened before finishing, a defect's cost and origin, and another buyer's order. A buyer's replies from every route have to be the same, byte for byte. A fourth looks for any number that's from a counter. The model also gives each buyer's whole list of final inspections. Nothing compares how long a reply takes.
 - **Which role may call each route,** simultaneous checks and corrections and the order of their times, and that a retry isn't charged twice.
@@ -115,3 +137,5 @@ The rules on the order of checks and on blame are checked as a row is added, so 
 - **That valid work is accepted,** and that generated runs of requests get no 500.
 
 test/factory.py runs the built server with 50,000 pieces, and has an inspector work while 40 slow reports run or wait. With a million pieces, on four cores, the yield took about 7 s and the other reports under 2 s. A request has 30 s, so filter by date beyond a few million.
+
+test/comparison.py checks the built comparison's pages against exact fractions, over 6,000 pieces or as many as PIECES says, and reads pages while pieces fail to see that each is from one moment. Every page counts all the pieces that the filters pick. With a million in 2,000 lots, a page by lot took 5 to 10 s. Split so finely that nearly every piece was its own row, it took 11 to 24 s, and four at once took up to 24 s. Those times were measured by hand, and don't include a wait for a turn.
