@@ -1,5 +1,9 @@
 # Notes
 
+## Open questions
+
+- **May a buyer learn of repairs and scrappings before finishing?** The ticket for an order's progress counts them at every station, and lets buyers ask. But SPEC.md and rule 5 show a buyer only final inspections, and the ticket doesn't lift that. So a buyer's numbers go by finishing's checks alone, and the factory's people get every station's. If drying scraps a piece, a supervisor sees 1 `scrapped` and the buyer sees 0. A buyer's `in_repair` and `scrapped` can therefore be too low to book by, though `ready` is the same for everyone.
+
 ## Rules that must always hold
 
 1. A piece counts as a first-time pass only if all four stations passed it and it was never repaired.
@@ -13,6 +17,8 @@
 9. A report or a list of pieces never ignores part of its query.
 10. Without `min_checked`, every piece that the filters pick is in exactly one row of a comparison, so the rows' counts and costs add up to those of the yield and escapes reports.
 11. `running_percent` is never below `percent`, equals it when no piece is pending, and is 100 only if no piece failed.
+12. An order's progress counts no piece twice, however many checks or defects it has had.
+13. An order's `ready` is the number of its final inspections that passed.
 
 ## Other rules
 
@@ -42,7 +48,9 @@
 - Serials, models, lots and defect types' codes have 1 to 64 of A-Z, 0-9, `-`, `_` and `.`, and begin with a letter or a digit. Names and references have 1 to 200 characters. A request's body has at most 64 KiB.
 - An order's id is a random number of up to 15 digits, so that it doesn't count other buyers' orders. Orders are listed oldest first, by `added_at`. Those from before that field have the time of the upgrade, and keep the small ids that a counter gave them.
 - References are compared byte for byte, so `PO-1`, `po-1` and `PO-1 ` are three orders.
-- If a piece is moved to another order, its final inspections go with it.
+- If a piece is moved to another order, its final inspections go with it, and it counts in that order's progress.
+- An order's progress goes by each piece's latest check: `ready` if finishing passed it, `in_repair` if it was sent for repair, and `scrapped` if it was scrapped. Any other piece is in none, and for a buyer so is one that finishing hasn't checked.
+- An order's three numbers are from one moment, and don't wait for a report's turn.
 - An account's writes take turns, and revoking or replacing its token waits for the one that's being saved. A buyer's read that had already begun may still be answered.
 - An idempotency key is remembered for a day.
 - ADMIN_TOKEN signs in as account 1, and can only be revoked by changing that setting. That account has no other token, and a request to revoke or replace its token gets 409.
