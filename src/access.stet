@@ -12,6 +12,7 @@ import server/row_ids
 import server/tables
 import server/verbs
 import ./line { Verdict }
+import ./progress
 
 // ## Callers
 
@@ -246,5 +247,25 @@ pub fn final_inspections(caller: SignedIn<Credential>, order_id: Int) -> sql.Row
     join {Pieces.rows()} on piece.order_id = buyer_order.id
     join {Checks.rows()} on piece_check.piece_id = piece.id
     where buyer_order.id = {order_id} and station = 'finishing'
+    """
+}
+
+// Counts an order's pieces by their latest check. A buyer's counts are of final inspections alone,
+// or they would tell of repairs and scrappings further up the line.
+pub fn latest_checks(caller: SignedIn<Credential>, order_id: Int) -> sql.Rows<progress.Group> {
+  var checks = Checks.rows().read_only()
+  if is_buyer(caller) { checks = checks.where("station = 'finishing'") }
+  """
+    select station, verdict, count(*) as pieces
+    from (
+      select distinct on (piece.id) station, verdict
+      from {visible_orders(caller)}
+      join {Pieces.rows()} on piece.order_id = buyer_order.id
+      join {checks} on piece_check.piece_id = piece.id
+      where buyer_order.id = {order_id}
+      order by piece.id,
+        array_position(array['drying', 'machining', 'assembly', 'finishing'], station) desc,
+        attempt desc) as latest
+    group by station, verdict
     """
 }

@@ -18,6 +18,7 @@ test "each route turns away the roles below its own" {
   routes: List<(Text, Text, Role)> = [
     ("GET", "/orders", :buyer),
     ("GET", "/orders/9/final-inspections", :buyer),
+    ("GET", "/orders/9/progress", :buyer),
     ("GET", "/defect-types", :inspector),
     ("GET", "/checklists/drying", :inspector),
     ("GET", "/pieces", :inspector),

@@ -10,6 +10,7 @@ import server/row_ids { Id }
 import server/verbs { Verbs }
 import ./access { Credential, FinalInspection, Orders, Role, Supervisor }
 import ./names { Name }
+import ./progress { Progress }
 
 pub fn add_routes(edit router: http.Router<Credential>) {
   // package.stet lets no other module's routes take a plain `SignedIn`, who may be a buyer. One
@@ -18,11 +19,13 @@ pub fn add_routes(edit router: http.Router<Credential>) {
     route.text == "POST /orders"
       or route.text == "GET /orders"
       or route.text == "GET /orders/:id/final-inspections"
+      or route.text == "GET /orders/:id/progress"
   }
 
   router.change("POST /orders", add_order)
   router.read("GET /orders", list_orders)
   router.query("GET /orders/:id/final-inspections", list_final_inspections)
+  router.query("GET /orders/:id/progress", show_progress)
 }
 
 // The reference is the buyer's own, such as the number of their purchase order.
@@ -69,4 +72,9 @@ fn list_final_inspections(
 ) -> Page<FinalInspection> {
   _ = error.found(tx.find<Order>(access.visible_orders(caller), id))
   tx.page<FinalInspection>(access.final_inspections(caller, id), "serial, attempt", paging.page())
+}
+
+fn show_progress(caller: SignedIn<Credential>, edit tx: Tx, id: Int) -> Progress {
+  _ = error.found(tx.find<Order>(access.visible_orders(caller), id))
+  progress.of(tx.all<progress.Group>("select * from {access.latest_checks(caller, id)} as counted"))
 }
