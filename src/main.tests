@@ -503,6 +503,31 @@ fn Model.compare_final_inspections(self, order: Label) {
   expect @buyers[1 - order].client.get(path).status() == 404
 }
 
+fn progress_of(pieces: [ModelPiece]) -> Text {
+  json.object()
+    .put("ready", pieces.count(piece => piece.at == 4))
+    .put("in_repair", pieces.count(piece => piece.awaits_repair))
+    .put("scrapped", pieces.count(piece => piece.is_scrapped))
+    .finish()
+}
+
+fn Model.compare_progress(self, order: Label) {
+  (path, buyer) = ("/orders/{@order_ids[order]}", @buyers[order].client)
+  pieces = @pieces.filter(piece => piece.labels.order == order)
+  (whole, seen) = (admin().get("{path}/progress"), buyer.get("{path}/progress"))
+  expect whole.body == progress_of(pieces)
+  expect seen.body == progress_of(pieces.filter(piece => not piece.final_inspections.is_empty()))
+  expect @buyers[1 - order].client.get("{path}/progress").status() == 404
+
+  // These ask nothing of the model.
+  passed = all_items("{path}/final-inspections?").count(item => item.contains(`"verdict":"passed"`))
+  on_order = all_items("/pieces?order_id={@order_ids[order]}").size
+  for reply in [whole, seen] {
+    expect reply.int_at("ready") == passed
+    expect ["ready", "in_repair", "scrapped"].sum(name => reply.int_at(name)) <= on_order
+  }
+}
+
 // ## The tests
 
 // Each filter is tried alone too, since several together seldom pick a piece.
@@ -518,7 +543,10 @@ fn Model.compare_all(self, combined: Filter) {
   ]
   for filter in filters { @compare_reports(filter) }
   for split in ["by=lot", "by=week", "by=lot&by=model&by=week"] { @compare_orders(split) }
-  for order in 0..2 { @compare_final_inspections(order) }
+  for order in 0..2 {
+    @compare_final_inspections(order)
+    @compare_progress(order)
+  }
 
   // Whatever the model let through, every scrapped piece has a defect to charge.
   expect @pieces.all(piece => not piece.is_scrapped or not piece.defects.is_empty())

@@ -48,6 +48,8 @@ test "a buyer can't tell what happened before finishing" {
         for station in Station.all { _ = set_checklist(station, ["CRACK", "MOLD"]) }
         _ = add_piece("LOST", order_id: order_id)
         _ = inspect("LOST", :drying, [fault("MOLD", :drying, 500)], scrapped: true)
+        _ = add_piece("MENDING", order_id: order_id)
+        _ = inspect("MENDING", :drying, [fault("MOLD", :drying, 20)])
         _ = add_piece("LATE", order_id: order_id)
         pass_at("LATE", Station.all[..3])
         for serial in ["A2", "A1"] {
@@ -74,6 +76,7 @@ test "a buyer can't tell what happened before finishing" {
     _ = repair_at_finishing("A1")
     pass_at("A2", [:finishing])
     expect count_inspections(edit worlds, ann, order_id) == 3
+    expect ann.client.get("/orders/{order_id}/progress").int_at("ready") == 2
   })
 }
 
@@ -110,7 +113,9 @@ test "a buyer can't tell that another has an order, or how it went" {
       added
     })
 
-    expect ann.client.get("/orders/{bos.int_at("id")}/final-inspections").status() == 404
+    for part in ["final-inspections", "progress"] {
+      expect ann.client.get("/orders/{bos.int_at("id")}/{part}").status() == 404
+    }
 
     // Whatever is numbered after Bo's could give away how many he has.
     order_id = add_order(ann, "PO-2").int_at("id")
