@@ -139,6 +139,7 @@ def long_history():
     assert timed(f"/reports/causes?order_id={order}")["items"][0]["pieces"] == repaired
     assert len(timed("/reports/causes?by=model&by=lot")["items"]) == 500
     assert len(timed(f"/orders/{order}/final-inspections")["items"]) == 500
+    assert timed(f"/orders/{order}/progress") == {"ready": PIECES, "in_repair": 0, "scrapped": 0}
     assert len(timed("/pieces")["items"]) == 500
 
 

@@ -1,0 +1,75 @@
+#!/usr/bin/env python3
+"""Asks the built server for an order's progress while inspectors work, and while reports wait."""
+import json
+import os
+import subprocess
+import time
+from concurrent.futures import ThreadPoolExecutor
+
+from served import STATIONS, TOKEN, call, check, crack, send, server
+
+PIECES = 100
+
+
+def progress(order, token):
+    status, text = send("GET", f"/orders/{order}/progress", token=token)
+    assert status == 200, (status, text)
+    return json.loads(text)
+
+
+def send_for_repair(order, number):
+    piece = {"serial": f"P{number}", "model": "CHAIR", "lot": "L1", "order_id": order}
+    call("POST", "/pieces", piece, 201)
+    for station in STATIONS[:3]:
+        check(f"P{number}", station, [])
+    check(f"P{number}", "finishing", [crack(5), crack(7)])
+
+
+def repairs_ending_meanwhile(order, tokens):
+    """Each piece is always in one of the three, so the numbers of one moment add up to them all."""
+    def end_repair(number):
+        check(f"P{number}", "finishing", [crack(1)])
+        body = {"station": "finishing", "defects": [], "scrapped": number % 4 == 0}
+        call("POST", f"/pieces/P{number}/checks", body, 201)
+
+    with ThreadPoolExecutor(8) as inspectors:
+        list(inspectors.map(lambda number: send_for_repair(order, number), range(PIECES)))
+        work = [inspectors.submit(end_repair, number) for number in range(PIECES)]
+        while not all(each.done() for each in work):
+            for token in tokens:
+                counts = progress(order, token)
+                assert sum(counts.values()) == PIECES, counts
+        for each in work:
+            each.result()
+
+    for token in tokens:
+        assert progress(order, token) == {"ready": 75, "in_repair": 0, "scrapped": 25}
+
+
+def every_turn_taken(order):
+    """A lock on the defects holds up four reports, and four more wait for their turns."""
+    psql = ["psql", "-qAt", "-v", "ON_ERROR_STOP=1", os.environ["DATABASE_URL"]]
+    with ThreadPoolExecutor(8) as callers:
+        with subprocess.Popen(psql, stdin=subprocess.PIPE, stdout=subprocess.PIPE, text=True) as lock:
+            def ask(statement):
+                print(statement, file=lock.stdin, flush=True)
+                return lock.stdout.readline().strip()
+
+            assert ask("begin; lock table defect; select 'locked';") == "locked"
+            reports = [callers.submit(call, "GET", "/reports/escapes") for _ in range(8)]
+            waiting = "select count(*) from pg_locks where relation = 'defect'::regclass and not granted;"
+            while ask(waiting) != "4":
+                assert not any(report.done() for report in reports)
+                time.sleep(0.05)
+
+            assert progress(order, TOKEN)["ready"] == 75
+            assert not any(report.done() for report in reports)
+        for report in reports:
+            report.result()
+
+
+with server():
+    buyer = call("POST", "/accounts", {"name": "Ann", "role": "buyer"}, 201)
+    order = call("POST", "/orders", {"buyer_id": buyer["id"], "reference": "PO-1"}, 201)["id"]
+    repairs_ending_meanwhile(order, [TOKEN, buyer["token"]])
+    every_turn_taken(order)
