@@ -89,7 +89,9 @@ The comparison is a list, with a row for each combination of what `by` names. A 
 | `caused` | The same for each station by name, as the escapes report charges them |
 | `cost_per_piece` | `cost` divided by `checked`, rounded down, or null if `checked` is 0 |
 
-`sort` is `yield` (the default, lowest `running_percent` first), `cost_per_piece` (highest first) or `name`. `min_checked`, from 0 to a billion, leaves out the rows with fewer `checked`. A missing `by`, or an empty or invalid value of any of the three, gets 400 with that name in `field`.
+`sort` is `yield` (the default, lowest `running_percent` first), `cost_per_piece` (highest first) or `name`. `min_checked`, from 0 to a billion, leaves out the rows with fewer `checked`. A missing `by`, or an empty or invalid value of any of the three, gets 400 with that name in `field`. So does a `sort` or a `min_checked` that's sent twice, even with the same value.
+
+An `after` from another `sort` gets 400. One from another `by` isn't refused for that: the page goes on from that place in the order, and so may skip rows. Leave `after` out when you change either.
 
 ## What's proved, and what's tested
 

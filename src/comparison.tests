@@ -202,3 +202,24 @@ test "rows tie if they show the same figure, though one is a fraction worse" {
     expect rows("by=lot&sort=cost_per_piece&limit=1", ["lot", "cost_per_piece"]) == ["A 5", "B 5"]
   })
 }
+
+test "an `after` from another sort is refused, and one from another split marks a place in the order" {
+  with_server(() => {
+    for (model, lot) in [("A", "L1"), ("A", "L2"), ("B", "L1")] {
+      _ = add_piece("{model}.{lot}", model, lot)
+    }
+
+    sorts = ["yield", "cost_per_piece", "name"]
+    for first in sorts {
+      next = admin().get("/reports/comparison?by=model&sort={first}&limit=1").text_at("next")
+      for second in sorts {
+        expect admin().get("/reports/comparison?by=model&sort={second}&after={next}").status()
+          == if first == second { 200 } else { 400 }
+      }
+
+      // That place is after all of model A, whose lots are skipped.
+      page = admin().get("/reports/comparison?by=model&by=lot&sort={first}&after={next}")
+      expect page.int_at("items.size") == 1 and page.text_at("items.0.model") == "B"
+    }
+  })
+}

@@ -47,11 +47,11 @@ test "the comparison's own parameters are refused by name, and no other report t
       expect_refused("/reports/comparison?{query}", "by")
     }
 
-    for value in ["", "cost", "Name", "name&sort=yield"] {
+    for value in ["", "cost", "Name", "name&sort=yield", "name&sort=name"] {
       expect_refused("{comparison}sort={value}", "sort")
     }
 
-    for value in ["", "-1", "1000000001", "1.5", "many", "1&min_checked=2"] {
+    for value in ["", "-1", "1000000001", "1.5", "many", "1&min_checked=2", "1&min_checked=1"] {
       expect_refused("{comparison}min_checked={value}", "min_checked")
     }
 
