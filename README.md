@@ -1,6 +1,6 @@
 # First-pass yield
 
-An HTTP service for a furniture factory. Inspectors record each piece's checks at drying, machining, assembly and finishing. Supervisors see how many pieces passed without rework, where defects arose against where they were caught, which causes cost most, and how lots, models and weeks compare. Buyers see their own orders' final inspections. NOTES.md has the finer rules.
+An HTTP service for a furniture factory. Inspectors record each piece's checks at drying, machining, assembly and finishing. Supervisors see how many pieces passed without rework, where defects arose against where they were caught, which causes cost most, and how lots, models and weeks compare. Buyers see their own orders' final inspections, and how many of their pieces are ready to ship. NOTES.md has the finer rules.
 
 ## Running it
 
@@ -36,6 +36,7 @@ This follows a chair whose crack began in drying, and was only caught in machini
     api '/reports/causes?by=model&by=lot'
     api '/reports/comparison?by=lot'       # the lot with the lowest yield so far comes first
     api /orders/$order/final-inspections   # one pass at finishing
+    api /orders/$order/progress            # one piece is ready to ship
 
 ## Routes
 
@@ -45,6 +46,7 @@ The roles are buyer, inspector, supervisor and admin, and each may also do what 
 |-|-|-|
 | `GET /orders` | buyer | A buyer gets only their own, without `buyer_id` |
 | `GET /orders/:id/final-inspections` | buyer | |
+| `GET /orders/:id/progress` | buyer | |
 | `POST /pieces` | inspector | `serial`, `model`, `lot`, and optionally `order_id` |
 | `GET /pieces` | inspector | Filters |
 | `GET /pieces/:serial` | inspector | |
@@ -66,6 +68,8 @@ The roles are buyer, inspector, supervisor and admin, and each may also do what 
 The filters are `model`, `lot`, `order_id`, and the dates `from` and `to`. A list has up to 500 `items`, or `limit` of them, and passing its `next` as `after` gets the next page.
 
 The four reports and `GET /pieces` answer 400, with the parameter's name in `field`, if a filter has no value or the route doesn't take a parameter by that exact name. So leave a form's blank fields out of the query. 401 and 403 come first, and an empty `after` asks for the first page. Other routes ignore a parameter that they don't take.
+
+An order's progress is three numbers, such as `{"ready": 3, "in_repair": 1, "scrapped": 1}`. Each piece that's on the order now goes by its latest check: finishing passed it, or it was sent for repair, or it was scrapped. Any other piece is in none of them. **A buyer's numbers count only final inspections,** so they leave out a piece that's in repair or was scrapped at an earlier station. The factory's people get every station's, and `ready` is the same for both.
 
 The yield report's `percent` covers the pieces that have passed or failed, so it reads 0 while a batch's good pieces are still on the line. Its `running_percent` is the yield so far, from the share that each station has passed.
 
@@ -108,9 +112,10 @@ These hold of the functions that decide and add up, for any checks and defects t
 - Each station is charged exactly the defects that began there and their cost, and the four charges add up to the total. Each cell of the table has the count and the cost for its origin and its column.
 - `by_distance` has each defect once, at the distance that it traveled. Each mean distance is the true mean, to the nearest hundredth.
 - A station is blamed for a defect exactly when it passed the piece with that type on its checklist, is at or after the origin, and is before the station that caught it. The others that got past it are its `not_on_checklist`.
+- Given each piece's latest check, an order's `ready`, `in_repair` and `scrapped` are exact, and together no more than its pieces. Finding one latest check for each piece, and keeping earlier stations' from a buyer, are only tested.
 - A piece's next station never skips one, and it has one until it's finished or scrapped.
 
-It's also proved that every route but the health check asks for a sign-in, and that `orders.add_routes` adds none but its three. The compiler lets no other module's route take the library's plain `SignedIn`, which a buyer is. That the program's own kinds of caller turn buyers away is only tested.
+It's also proved that every route but the health check asks for a sign-in, and that `orders.add_routes` adds none but its four. The compiler lets no other module's route take the library's plain `SignedIn`, which a buyer is. That the program's own kinds of caller turn buyers away is only tested.
 
 The proofs stop at those functions. They don't cover the SQL that picks and groups their rows, the JSON that's sent, or the library's test of a caller's token and role.
 
@@ -132,12 +137,13 @@ Postgres works out `checked`, `running_percent` and `cost_per_piece` for itself,
 ### Only tested
 
 - **The SQL behind the reports, and the order of causes and of a comparison's rows.** Generated work passes, repairs and moves pieces, scraps them with and without new defects, changes checklists and corrects defects. Every figure of the four reports is then compared with a plain model, under each filter, with each split of the causes and five of the comparison's seven. A comparison's rows also have to add up to the yield and escapes reports, and come in the same order a page at a time.
+- **An order's progress.** After the same work, the buyer's numbers and the factory's are compared with the model, and `ready` with the final inspections that passed. test/progress.py asks while inspectors work, to see that the numbers are from one moment, and while every report's turn is taken.
 - **That a report or a list of pieces ignores no part of its query.** src/queries.tests sends each parameter to each of those routes, spelled rightly and wrongly, with and without a value.
 - **What a buyer sees.** src/privacy.tests plays three scenes with and without a secret: what happened before finishing, a defect's cost and origin, and another buyer's order. A buyer's replies from every route have to be the same, byte for byte. A fourth looks for any number that's from a counter. The model also gives each buyer's whole list of final inspections. Nothing compares how long a reply takes.
 - **Which role may call each route,** simultaneous checks and corrections and the order of their times, and that a retry isn't charged twice.
 - **That a withdrawn token saves nothing,** even by a request that had already signed in with it.
 - **That valid work is accepted,** and that generated runs of requests get no 500.
 
-test/factory.py runs the built server with 50,000 pieces, and has an inspector work while 40 slow reports run or wait. With a million pieces, on four cores, the yield took about 7 s and the other reports under 2 s. A request has 30 s, so filter by date beyond a few million.
+test/factory.py runs the built server with 50,000 pieces, and has an inspector work while 40 slow reports run or wait. With a million pieces, on four cores, the yield took about 7 s and the other reports under 2 s. A request has 30 s, so filter by date beyond a few million. The progress of an order with a million pieces took under 4 s, and four at once 8 s. One with 2,000 of those pieces took 0.05 s.
 
 test/comparison.py checks the built comparison's pages against exact fractions, over 6,000 pieces or as many as PIECES says, and reads pages while pieces fail to see that each is from one moment. Every page counts all the pieces that the filters pick. With a million in 2,000 lots, a page by lot took 5 to 10 s. Split so finely that nearly every piece was its own row, it took 11 to 24 s, and four at once took up to 24 s. Those times were measured by hand, and don't include a wait for a turn.
