@@ -101,23 +101,36 @@ An `after` from another `sort` gets 400. One from another `by` isn't refused for
 
 ### Proved
 
-These hold of the functions that decide and add up, for any checks and defects that they're given:
+The proofs cover the functions that decide and add up, for any checks and defects that they're given. They don't cover the SQL that saves, finds and groups those, or the JSON that's sent. So it's only tested that a report or an order's progress is given the right pieces, each once, with the right checks and defects. **Nothing in the causes report is proved,** since it's all SQL.
 
-- A check passes only if it found no defect. A piece is a first-time pass exactly when all four stations passed it and none of its checks failed.
-- A scrapping with no defect gets its verdict exactly when the piece's latest check is that station's, and sent it for repair. So that station had already failed the piece. Reading the checks in order, and saving the scrapping, are only tested.
-- A piece with any number of failed checks is one failed piece, and every piece is counted once. The yield shows 100% only if no piece failed.
-- `running_percent` is the exact product of the stations' shares, rounded down once. It's null exactly when no piece has been checked, and otherwise 100 exactly when none failed. If no piece skipped a station, which the database checks, it's never below `percent`, and equals it when no piece is pending.
-- A comparison's row has the same yield as the yield report gives for the same checks. Its `checked`, its totals, each station's charge and its `cost_per_piece` are exact, and the four charges add up to the totals. Finding a row's checks and defects, and that each piece is in one row, are only tested.
-- A station's own yield counts exactly the pieces that it passed at once, and those that it failed. It never has more failures than the whole line, or fewer first-time passes.
-- Each station is charged exactly the defects that began there and their cost, and the four charges add up to the total. Each cell of the table has the count and the cost for its origin and its column.
-- `by_distance` has each defect once, at the distance that it traveled. Each mean distance is the true mean, to the nearest hundredth.
-- A station is blamed for a defect exactly when it passed the piece with that type on its checklist, is at or after the origin, and is before the station that caught it. The others that got past it are its `not_on_checklist`.
-- Given each piece's latest check, an order's `ready`, `in_repair` and `scrapped` are exact, and together no more than its pieces. Finding one latest check for each piece, and keeping earlier stations' from a buyer, are only tested.
+Checks:
+
+- A check passes only if it found no defect.
+- A piece can be scrapped with no new defect exactly when its latest check, at that same station, sent it for repair.
 - A piece's next station never skips one, and it has one until it's finished or scrapped.
 
-It's also proved that every route but the health check asks for a sign-in, and that `orders.add_routes` adds none but its four. The compiler lets no other module's route take the library's plain `SignedIn`, which a buyer is. That the program's own kinds of caller turn buyers away is only tested.
+Yield:
 
-The proofs stop at those functions. They don't cover the SQL that picks and groups their rows, the JSON that's sent, or the library's test of a caller's token and role.
+- A piece is a first-time pass exactly when all four stations passed it and none of its checks failed. A piece with any number of failed checks is one failed piece.
+- `percent` is the first-time passes' share of the pieces that have passed or failed, rounded down. It's 100 only if no piece failed.
+- `running_percent` is the exact product of the stations' shares, rounded down once. It's null exactly when no piece has been checked, and otherwise 100 exactly when none failed.
+- If no piece skipped a station, which the database checks, `running_percent` is never below `percent`, and equals it when no piece is pending.
+- A station's own yield counts exactly the pieces that it passed at the first attempt, and those that it failed. It never has more failures than the whole line, or fewer first-time passes.
+
+Cost and blame:
+
+- Each station is charged exactly the defects that began there and their cost, and the four charges add up to the total. `caught_at` splits each charge exactly by the station that caught the defects.
+- `by_distance` has each defect once, at the distance that it traveled. Each mean distance is the true mean, to the nearest hundredth.
+- A station is blamed for missing a defect exactly when the defect began there or earlier, was caught later, and was on the checklist by which the station passed the piece. Any other defect that got past it is in its `not_on_checklist`. That a check is saved with the checklist that its station had at the time is only tested.
+
+Comparisons and orders:
+
+- A comparison's row has the same yield as the yield report gives for the same checks. Its `checked`, its totals, each station's charge and its `cost_per_piece` are exact, and the four charges add up to the totals.
+- Given each piece's latest check, an order's `ready`, `in_repair` and `scrapped` are exact, and together no more than its pieces.
+
+Access:
+
+- Every route but the health check asks for a sign-in. It's only tested that a wrong token or too low a role is turned away, and that **a buyer sees only their own orders, and nothing from before finishing.**
 
 ### Checked by the database on every write
 
