@@ -1,9 +1,5 @@
 # Notes
 
-## Open questions
-
-- **May a buyer learn of repairs and scrappings before finishing?** The ticket for an order's progress counts them at every station, and lets buyers ask. But SPEC.md and rule 5 show a buyer only final inspections, and the ticket doesn't lift that. So a buyer's numbers go by finishing's checks alone, and the factory's people get every station's. If drying scraps a piece, a supervisor sees 1 `scrapped` and the buyer sees 0. A buyer's `in_repair` and `scrapped` can therefore be too low to book by, though `ready` is the same for everyone.
-
 ## Rules that must always hold
 
 1. A piece counts as a first-time pass only if all four stations passed it and it was never repaired.
@@ -49,7 +45,8 @@
 - An order's id is a random number of up to 15 digits, so that it doesn't count other buyers' orders. Orders are listed oldest first, by `added_at`. Those from before that field have the time of the upgrade, and keep the small ids that a counter gave them.
 - References are compared byte for byte, so `PO-1`, `po-1` and `PO-1 ` are three orders.
 - If a piece is moved to another order, its final inspections go with it, and it counts in that order's progress.
-- An order's progress goes by each piece's latest check: `ready` if finishing passed it, `in_repair` if it was sent for repair, and `scrapped` if it was scrapped. Any other piece is in none, and for a buyer so is one that finishing hasn't checked.
+- An order's progress goes by each piece's latest check: `ready` if finishing passed it, `in_repair` if it was sent for repair, and `scrapped` if it was scrapped. Any other piece is in none.
+- A buyer may not learn of repairs or scrappings before finishing, so their progress goes by finishing's checks alone.
 - An order's three numbers are from one moment, and don't wait for a report's turn.
 - An account's writes take turns, and revoking or replacing its token waits for the one that's being saved. A buyer's read that had already begun may still be answered.
 - An idempotency key is remembered for a day.
