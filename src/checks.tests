@@ -1,10 +1,10 @@
 import keys
 import tasks
-import server/scenarios
+import server/scenarios { Reply, move_clock }
 import server/test_db
 import ./scenes {
-  add_defect_type, add_person, add_piece, admin, check_body, fault, inspect, pass_at, server_keys,
-  set_checklist, with_new_key, with_server, with_token,
+  Fault, add_defect_type, add_order, add_person, add_piece, admin, check_body, expect_refusal,
+  fault, inspect, pass_at, server_keys, set_checklist, with_new_key, with_server, with_token,
 }
 
 with scenarios
@@ -235,5 +235,107 @@ test "a retry under the account's new token doesn't charge a repair twice" {
     retry = renewed.with_header("idempotency-key", "k").post("/pieces/P1/checks", body)
     expect retry.status() == 201 and retry.body == first.body
     expect test_db.rows("select count(*) from defect") == [["1"]]
+  })
+}
+
+// ## Naming the attempt
+
+test "a pass that's meant for another attempt doesn't cancel a crack" {
+  with_server(() => {
+    (ann, nam) = (add_person("ann", :buyer), add_person("nam", :inspector).client)
+    order_id = add_order(ann, "PO-1").int_at("id")
+    _ = add_defect_type("CRACK")
+    _ = add_piece("A", order_id: order_id)
+    pass_at("A", Station.all[..3])
+    expect inspect("A", :finishing, [fault("CRACK", :drying, 85_000)], attempt: 1).status() == 201
+
+    for attempt in [1, 3] {
+      body = check_body(:finishing, [], attempt: attempt)
+      expect_refusal(with_new_key(nam).post("/pieces/A/checks", body), 409, "wrong_attempt")
+    }
+
+    progress = "/orders/{order_id}/progress"
+    expect ann.client.get(progress).body == `{"ready":0,"in_repair":1,"scrapped":0}`
+    expect inspect("A", :finishing, attempt: 2).status() == 201
+    expect ann.client.get(progress).body == `{"ready":1,"in_repair":0,"scrapped":0}`
+    expect_refusal(inspect("A", :finishing, attempt: 2), 409, "off_the_line")
+  })
+}
+
+test "a crack that names its attempt is charged once, whoever sends it again and when" {
+  with_server(() => {
+    _ = add_defect_type("CRACK")
+    _ = add_piece("B", lot: "LB")
+    (path, mai) = ("/pieces/B/checks", add_person("mai", :inspector).client)
+    body = check_body(:drying, [fault("CRACK", :drying, 85_000)], attempt: 1)
+    keyed = mai.with_header("idempotency-key", "k")
+    first = keyed.post(path, body)
+    retry = keyed.post(path, body)
+    expect first.status() == 201 and retry.status() == 201 and retry.body == first.body
+
+    for client in [with_new_key(mai), admin().with_header("idempotency-key", "k")] {
+      expect_refusal(client.post(path, body), 409, "wrong_attempt")
+    }
+
+    move_clock(25h)
+    expect_refusal(keyed.post(path, body), 409, "wrong_attempt")
+    expect admin().get("/reports/escapes?lot=LB").json_at("total") == `{"defects":1,"cost":85000}`
+
+    expect_refusal(inspect("B", :machining, attempt: 5), 409, "wrong_station")
+    passing = inspect("B", :drying)
+    expect passing.status() == 201 and passing.int_at("attempt") == 2
+  })
+}
+
+test "an attempt is a whole number from 1, or null" {
+  with_piece(() => {
+    for attempt in ["0", "-1", "1.5", `"1"`] {
+      refusal = pass_with("attempt", attempt)
+      expect refusal.status() == 400 and refusal.text_at("field") == "attempt"
+    }
+
+    expect_refusal(pass_with("attempt", "{Int.max_value()}"), 409, "wrong_attempt")
+    expect pass_with("attempt", "null").int_at("attempt") == 1
+  })
+}
+
+fn pass_with(field: Str, value: Str) -> Reply {
+  body = "\{\"station\":\"drying\",\"defects\":[],\"{field}\":{value}}"
+  with_new_key(admin()).post("/pieces/P1/checks", body)
+}
+
+test "a check's other faults are refused ahead of a wrong attempt" {
+  set_time_limit(3m)
+  with_piece(() => {
+    crack = fault("CRACK", :drying, 5)
+    for _ in 0..2 { _ = inspect("P1", :drying, List.filled(1000, crack)) }
+    pass_at("P1", [:drying])
+
+    faulty: List<(Text, Station, List<Fault>, Bool)> = [
+      ("no_defect", :machining, [], true),
+      ("origin_too_late", :machining, [fault("CRACK", :assembly, 5)], false),
+      ("unknown_defect_type", :machining, [fault("MOLD", :drying, 5)], false),
+      ("wrong_station", :assembly, [], false),
+      ("too_many_defects", :machining, [crack], false),
+    ]
+    for (code, station, defects, scrapped) in faulty {
+      expect inspect("P1", station, defects, scrapped, attempt: 9).text_at("code") == code
+    }
+  })
+}
+
+test "when a crack and a pass name one attempt at once, only one of them is recorded" {
+  with_piece(() => {
+    clients = ["mai", "nam"].map(name => with_new_key(add_person(name, :inspector).client))
+    crack = check_body(:drying, [fault("CRACK", :drying, 5)], attempt: 1)
+    bodies = [crack, check_body(:drying, [], attempt: 1)]
+    statuses = simulate(only: [], () => {
+      tasks.map_index(2, i => clients[i].post("/pieces/P1/checks", bodies[i]).status())
+    })
+
+    history = admin().get("/pieces/P1")
+    expect history.int_at("checks.size") == 1
+    expect statuses
+      == if history.text_at("checks.0.verdict") == "rework" { [201, 409] } else { [409, 201] }
   })
 }

@@ -61,8 +61,15 @@ pub fn fault(defect_type: Str, origin: Station, repair_cost: Int) -> Fault {
   Fault { defect_type, origin, repair_cost }
 }
 
-pub fn check_body(station: Station, defects: List<Fault>, scrapped: Bool = false) -> Text {
-  json.object().put("station", station).put("defects", defects).put("scrapped", scrapped).finish()
+pub fn check_body(
+  station: Station,
+  defects: List<Fault>,
+  scrapped: Bool = false,
+  attempt: Int? = none,
+) -> Text {
+  var body = json.object().put("station", station).put("defects", defects).put("scrapped", scrapped)
+  if attempt is some(number) { body = body.put("attempt", number) }
+  body.finish()
 }
 
 pub fn with_new_key(client: TestClient) -> TestClient {
@@ -74,8 +81,14 @@ pub fn inspect(
   station: Station,
   defects: List<Fault> = [],
   scrapped: Bool = false,
+  attempt: Int? = none,
 ) -> Reply {
-  with_new_key(admin()).post("/pieces/{serial}/checks", check_body(station, defects, scrapped))
+  body = check_body(station, defects, scrapped, attempt)
+  with_new_key(admin()).post("/pieces/{serial}/checks", body)
+}
+
+pub fn expect_refusal(reply: Reply, status: Int, code: Str) {
+  expect reply.status() == status and reply.text_at("code") == code
 }
 
 // Follows a list's pages to the end, and returns each item as its JSON.

@@ -1,10 +1,12 @@
 #!/usr/bin/env python3
-"""Asks the built server for an order's progress while inspectors work, and while reports wait."""
+"""Asks the built server for an order's progress while inspectors work, while reports wait, and
+after inspectors have disagreed."""
 import json
 import os
 import subprocess
 import time
 from concurrent.futures import ThreadPoolExecutor
+from threading import Barrier
 
 from served import STATIONS, TOKEN, call, check, crack, send, server
 
@@ -17,11 +19,15 @@ def progress(order, token):
     return json.loads(text)
 
 
-def send_for_repair(order, number):
-    piece = {"serial": f"P{number}", "model": "CHAIR", "lot": "L1", "order_id": order}
+def bring_to_finishing(order, serial):
+    piece = {"serial": serial, "model": "CHAIR", "lot": "L1", "order_id": order}
     call("POST", "/pieces", piece, 201)
     for station in STATIONS[:3]:
-        check(f"P{number}", station, [])
+        check(serial, station, [])
+
+
+def send_for_repair(order, number):
+    bring_to_finishing(order, f"P{number}")
     check(f"P{number}", "finishing", [crack(5), crack(7)])
 
 
@@ -68,8 +74,36 @@ def every_turn_taken(order):
             report.result()
 
 
+def inspectors_disagreeing(buyer):
+    """For each piece, one inspector's crack and another's pass arrive together."""
+    order = call("POST", "/orders", {"buyer_id": buyer["id"], "reference": "PO-2"}, 201)["id"]
+    mai, nam = (call("POST", "/accounts", {"name": name, "role": "inspector"}, 201)["token"]
+                for name in ["Mai", "Nam"])
+    together = Barrier(2)
+
+    def first_attempt(serial, defects, token):
+        body = {"station": "finishing", "defects": defects, "attempt": 1}
+        together.wait()
+        return send("POST", f"/pieces/{serial}/checks", body, token)[0]
+
+    passes = 0
+    with ThreadPoolExecutor(2) as inspectors:
+        for serial in (f"D{number}" for number in range(PIECES)):
+            bring_to_finishing(order, serial)
+            cracked = inspectors.submit(first_attempt, serial, [crack(85_000)], mai)
+            passed = inspectors.submit(first_attempt, serial, [], nam)
+            statuses = [cracked.result(), passed.result()]
+            assert sorted(statuses) == [201, 409], statuses
+            passes += passed.result() == 201
+
+    print(f"{passes} of {PIECES} passes came before the crack")
+    expected = {"ready": passes, "in_repair": PIECES - passes, "scrapped": 0}
+    assert progress(order, buyer["token"]) == expected
+
+
 with server():
     buyer = call("POST", "/accounts", {"name": "Ann", "role": "buyer"}, 201)
     order = call("POST", "/orders", {"buyer_id": buyer["id"], "reference": "PO-1"}, 201)["id"]
     repairs_ending_meanwhile(order, [TOKEN, buyer["token"]])
     every_turn_taken(order)
+    inspectors_disagreeing(buyer)
