@@ -16,8 +16,8 @@ import ./names { Code }
 import ./pieces { Piece }
 
 pub fn add_routes(edit router: http.Router<Credential>) {
-  // A retry of a failed check looks just like a second failure, and would be charged again. Only
-  // its key tells them apart.
+  // Unless it names its attempt, a retry of a failed check looks just like a second failure, and
+  // would be charged again. Only its key tells them apart.
   router.change("POST /pieces/:serial/checks", record_check, key: :required)
   router.query("GET /pieces/:serial", show_history)
 }
@@ -27,8 +27,14 @@ pub type RepairCost = Int where 0 <= it <= 1_000_000_000
 
 data NewDefect is Json { defect_type: Code, origin: Station, repair_cost: RepairCost }
 
-// `defects` has no default, so that a client can't pass a piece by leaving it out.
-data NewCheck is Json { station: Station, defects: List<NewDefect>, scrapped: Bool = false }
+type Attempt = Int where it >= 1
+
+data NewCheck is Json {
+  station: Station,
+  defects: List<NewDefect>,  // It has no default, or leaving it out would pass the piece.
+  scrapped: Bool = false,
+  attempt: Attempt?,
+}
 
 data StoredCheck is Json, Row {
   id: Id<Checks>,
@@ -67,6 +73,10 @@ fn record_check(
   if verdict == :rework { require_room(inspector, edit tx, piece, new.defects.size) }
 
   attempt = earlier.count(check => check.station == new.station) + 1
+  if new.attempt is some(named) and named != attempt {
+    fail error.conflict("The piece is due for attempt {attempt}.", code: "wrong_attempt")
+  }
+
   checklist = checklists.current(inspector, edit tx, new.station)
   added = row.required(tx.execute_one<StoredCheck>("""
     insert into {access.checks(inspector)}
