@@ -3,8 +3,9 @@ import tasks
 import server/scenarios { Reply, move_clock }
 import server/test_db
 import ./scenes {
-  Fault, add_defect_type, add_order, add_person, add_piece, admin, check_body, expect_refusal,
-  fault, inspect, pass_at, server_keys, set_checklist, with_new_key, with_server, with_token,
+  Fault, add_defect_type, add_order, add_person, add_piece, admin, check_body, checklist_id_of,
+  expect_refusal, fault, inspect, pass_at, server_keys, set_checklist, with_new_key, with_server,
+  with_token,
 }
 
 with scenarios
@@ -238,7 +239,7 @@ test "a retry under the account's new token doesn't charge a repair twice" {
   })
 }
 
-// ## Naming the attempt
+// ## Naming the attempt and the checklist
 
 test "a pass that's meant for another attempt doesn't cancel a crack" {
   with_server(() => {
@@ -304,7 +305,7 @@ fn pass_with(field: Str, value: Str) -> Reply {
   with_new_key(admin()).post("/pieces/P1/checks", body)
 }
 
-test "a check's other faults are refused ahead of a wrong attempt" {
+test "a check's other faults are refused ahead of a wrong attempt or checklist" {
   set_time_limit(3m)
   with_piece(() => {
     crack = fault("CRACK", :drying, 5)
@@ -320,6 +321,7 @@ test "a check's other faults are refused ahead of a wrong attempt" {
     ]
     for (code, station, defects, scrapped) in faulty {
       expect inspect("P1", station, defects, scrapped, attempt: 9).text_at("code") == code
+      expect inspect("P1", station, defects, scrapped, checklist_id: 9).text_at("code") == code
     }
   })
 }
@@ -337,5 +339,59 @@ test "when a crack and a pass name one attempt at once, only one of them is reco
     expect history.int_at("checks.size") == 1
     expect statuses
       == if history.text_at("checks.0.verdict") == "rework" { [201, 409] } else { [409, 201] }
+  })
+}
+
+test "a pass isn't saved under a checklist that its inspector never saw" {
+  with_server(() => {
+    _ = add_defect_type("CRACK")
+    _ = add_piece("E")
+    read_id = checklist_id_of(:drying)
+    new_id = set_checklist(:drying, ["CRACK"]).int_at("id")
+    for id in [read_id, checklist_id_of(:machining)] {
+      expect_refusal(inspect("E", :drying, checklist_id: id), 409, "checklist_changed")
+    }
+
+    expect_refusal(inspect("E", :drying, attempt: 2, checklist_id: read_id), 409, "wrong_attempt")
+    expect admin().get("/pieces/E").int_at("checks.size") == 0
+
+    (client, body) = (with_new_key(admin()), check_body(:drying, [], checklist_id: new_id))
+    first = client.post("/pieces/E/checks", body)
+    expect first.status() == 201 and first.int_at("checklist_id") == new_id
+
+    _ = set_checklist(:drying, [])
+    retry = client.post("/pieces/E/checks", body)
+    expect retry.status() == 201 and retry.body == first.body
+  })
+}
+
+test "a checklist's id is a whole number, or null" {
+  with_piece(() => {
+    for id in ["1.5", `"1"`] {
+      refusal = pass_with("checklist_id", id)
+      expect refusal.status() == 400 and refusal.text_at("field") == "checklist_id"
+    }
+
+    for id in [0, -1, Int.max_value()] {
+      expect_refusal(pass_with("checklist_id", "{id}"), 409, "checklist_changed")
+    }
+
+    new_id = set_checklist(:drying, ["CRACK"]).int_at("id")
+    expect pass_with("checklist_id", "null").int_at("checklist_id") == new_id
+  })
+}
+
+test "a pass that's sent as its checklist changes is saved with the one it names, or not at all" {
+  with_piece(() => {
+    (mai, read_id) = (with_new_key(add_person("mai", :inspector).client), checklist_id_of(:drying))
+    body = check_body(:drying, [], checklist_id: read_id)
+    statuses = simulate(only: [], () => tasks.map_index(2, i => {
+      if i == 0 { return mai.post("/pieces/P1/checks", body).status() }
+      set_checklist(:drying, ["CRACK"]).status()
+    }))
+
+    saved = test_db.rows("select checklist_id from piece_check")
+    expect statuses == if saved.is_empty() { [409, 200] } else { [201, 200] }
+    expect saved.is_empty() or saved == [["{read_id}"]]
   })
 }

@@ -40,6 +40,10 @@ pub fn set_checklist(station: Station, codes: List<Text>) -> Reply {
   admin().put("/checklists/{station.name}", json.object().put("defect_types", codes).finish())
 }
 
+pub fn checklist_id_of(station: Station) -> Int {
+  admin().get("/checklists/{station.name}").int_at("id")
+}
+
 pub fn add_order(buyer: Person, reference: Str) -> Reply {
   admin()
     .post("/orders", json.object().put("buyer_id", buyer.id).put("reference", reference).finish())
@@ -66,9 +70,11 @@ pub fn check_body(
   defects: List<Fault>,
   scrapped: Bool = false,
   attempt: Int? = none,
+  checklist_id: Int? = none,
 ) -> Text {
   var body = json.object().put("station", station).put("defects", defects).put("scrapped", scrapped)
   if attempt is some(number) { body = body.put("attempt", number) }
+  if checklist_id is some(id) { body = body.put("checklist_id", id) }
   body.finish()
 }
 
@@ -82,8 +88,9 @@ pub fn inspect(
   defects: List<Fault> = [],
   scrapped: Bool = false,
   attempt: Int? = none,
+  checklist_id: Int? = none,
 ) -> Reply {
-  body = check_body(station, defects, scrapped, attempt)
+  body = check_body(station, defects, scrapped, attempt, checklist_id)
   with_new_key(admin()).post("/pieces/{serial}/checks", body)
 }
 
