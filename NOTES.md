@@ -15,7 +15,7 @@
 11. `running_percent` is never below `percent`, equals it when no piece is pending, and is 100 only if no piece failed.
 12. An order's progress counts no piece twice, however many checks or defects it has had.
 13. An order's `ready` is the number of its final inspections that passed.
-14. A check that names its attempt is saved with exactly that, or not at all.
+14. A check that names its attempt or its checklist is saved with exactly those, or not at all.
 
 ## Other rules
 
@@ -24,7 +24,8 @@
 - A final inspection is any check at finishing, failed ones included. A buyer sees the names of the defects that it found, and nothing of earlier checks, costs, causes, lots or inspectors.
 - A piece is repaired where its defect was caught, and that station checks it again. It never goes back up the line.
 - A piece is awaiting repair when its latest check sent it for repair. The station that made that check may scrap it with an empty `defects`, which adds no defect, cost or blame. Any other scrapping with no defect gets 400 `no_defect`, even at the wrong station or off the line.
-- A check that names the wrong attempt gets 409 `wrong_attempt` only if it has no other fault.
+- A check's last two refusals are `wrong_attempt` and then `checklist_changed`, so any other comes first.
+- Setting a checklist gives it a new `id`, even if its types are the same. A check that names the last one then gets `checklist_changed`.
 - Every defect that a check lists is a new one, with its own cost and blame, even if it's listed again after a repair or in a scrapping.
 - A scrapped piece is a failed piece. Its loss is entered as its defects' repair cost. For a defect that's already recorded, a supervisor corrects that cost.
 - The inspector names each defect's origin, which can't be after the station that caught it. A station may report a defect that isn't on its checklist.

@@ -50,7 +50,7 @@ The roles are buyer, inspector, supervisor and admin, and each may also do what 
 | `POST /pieces` | inspector | `serial`, `model`, `lot`, and optionally `order_id` |
 | `GET /pieces` | inspector | Filters |
 | `GET /pieces/:serial` | inspector | |
-| `POST /pieces/:serial/checks` | inspector | `station`, `defects`, and optionally `attempt` and `scrapped`. To scrap a piece whose repair didn't work, leave `defects` empty. It needs an `Idempotency-Key` header, which a retry has to repeat |
+| `POST /pieces/:serial/checks` | inspector | `station`, `defects`, and optionally `attempt`, `checklist_id` and `scrapped`. To scrap a piece whose repair didn't work, leave `defects` empty. It needs an `Idempotency-Key` header, which a retry has to repeat |
 | `GET /defect-types`, `GET /checklists/:station` | inspector | |
 | `GET /reports/yield`, `GET /reports/escapes` | supervisor | Filters |
 | `GET /reports/causes` | supervisor | Filters, and optionally `by=model`, `by=lot` or both |
@@ -70,6 +70,8 @@ The filters are `model`, `lot`, `order_id`, and the dates `from` and `to`. A lis
 The four reports and `GET /pieces` answer 400, with the parameter's name in `field`, if a filter has no value or the route doesn't take a parameter by that exact name. So leave a form's blank fields out of the query. 401 and 403 come first, and an empty `after` asks for the first page. Other routes ignore a parameter that they don't take.
 
 **Send `attempt` with every check.** It's 1 for a piece's first check at a station, and one more after each repair there. If the check wouldn't get that number, it gets 409 `wrong_attempt` and isn't saved, so read the piece again. A check that leaves it out, or sends null, is taken as whichever attempt is next. Its pass may then be taken as the check after a repair that never happened, and a chair in which another inspector has just found a crack shows as `ready`. Its defects are also charged twice if it's sent again under a new key, from another account or after a day.
+
+**Send `checklist_id` too.** It's the `id` of the checklist that the inspector read from `GET /checklists/:station`. If that isn't the station's present one, the check gets 409 `checklist_changed` and isn't saved. A check that leaves it out, or sends null, is saved under the present checklist, so the station may be blamed for missing a defect that its inspector was never asked to look for.
 
 An order's progress is three numbers, such as `{"ready": 3, "in_repair": 1, "scrapped": 1}`. Each piece that's on the order now goes by its latest check: finishing passed it, or it was sent for repair, or it was scrapped. Any other piece is in none of them. **A buyer's numbers count only final inspections,** so they leave out a piece that's in repair or was scrapped at an earlier station. The factory's people get every station's, and `ready` is the same for both.
 
@@ -156,7 +158,7 @@ Postgres works out `checked`, `running_percent` and `cost_per_piece` for itself,
 - **That a report or a list of pieces ignores no part of its query.** src/queries.tests sends each parameter to each of those routes, spelled rightly and wrongly, with and without a value.
 - **What a buyer sees.** src/privacy.tests plays three scenes with and without a secret: what happened before finishing, a defect's cost and origin, and another buyer's order. A buyer's replies from every route have to be the same, byte for byte. A fourth looks for any number that's from a counter. The model also gives each buyer's whole list of final inspections. Nothing compares how long a reply takes.
 - **Which role may call each route,** simultaneous checks and corrections and the order of their times, and that a retry isn't charged twice.
-- **That a check is saved with the attempt that it names, or not at all.** In src/stale.tests, two inspectors read a piece and send checks in generated orders. test/progress.py sends a crack and a pass together, for each of 100 pieces.
+- **That a check is saved with the attempt and the checklist that it names, or not at all.** In src/stale.tests, two inspectors read a piece and send checks in generated orders, while checklists change. test/progress.py sends a crack and a pass together, for each of 100 pieces.
 - **That a withdrawn token saves nothing,** even by a request that had already signed in with it.
 - **That valid work is accepted,** and that generated runs of requests get no 500.
 

@@ -34,6 +34,7 @@ data NewCheck is Json {
   defects: List<NewDefect>,  // It has no default, or leaving it out would pass the piece.
   scrapped: Bool = false,
   attempt: Attempt?,
+  checklist_id: Int?,  // the one that the inspector read
 }
 
 data StoredCheck is Json, Row {
@@ -78,6 +79,10 @@ fn record_check(
   }
 
   checklist = checklists.current(inspector, edit tx, new.station)
+  if new.checklist_id is some(named) and named != checklist.id.value {
+    fail error.conflict("That isn't the station's present checklist.", code: "checklist_changed")
+  }
+
   added = row.required(tx.execute_one<StoredCheck>("""
     insert into {access.checks(inspector)}
       (piece_id, station, attempt, verdict, checklist_id, inspector_id)
