@@ -1,9 +1,15 @@
+import json
 import keys
+import sql
 import tasks
-import server/scenarios
+import server/db { Schema }
+import server/scenarios { Reply }
+import server/test_db
+import ./database
+import ./main
 import ./scenes {
-  add_defect_type, add_person, add_piece, admin, fault, inspect, pass_at, server_keys,
-  set_checklist, with_server,
+  Person, all_items, add_order, expect_refusal, add_defect_type, add_person, add_piece, admin,
+  fault, inspect, pass_at, server_keys, set_checklist, with_server,
 }
 
 with scenarios
@@ -66,5 +72,133 @@ test "two corrections at once both take effect" {
     expect statuses == [200, 200]
     expect admin().get("/reports/escapes").int_at("stations.0.caused.cost") == 250
     expect admin().get("/defects/1/corrections").int_at("items.size") == 2
+  })
+}
+
+// ## Correcting the type
+
+// Defect 1 is a warp that finishing took for a crack, in piece C of Ann's order.
+fn with_mistaken_crack(scene: fn(Person, Int)) {
+  with_server(() => {
+    ann = add_person("ann", :buyer)
+    order_id = add_order(ann, "PO-1").int_at("id")
+    _ = admin().post("/defect-types", `{"code":"CRACK","name":"Crack"}`)
+    _ = admin().post("/defect-types", `{"code":"WARP","name":"Warp"}`)
+    _ = set_checklist(:drying, ["CRACK"])
+    _ = set_checklist(:machining, ["WARP"])
+    _ = set_checklist(:finishing, ["CRACK", "WARP"])
+    _ = add_piece("C", lot: "LC", order_id: order_id)
+    pass_at("C", Station.all[..3])
+    caught = inspect("C", :finishing, [fault("CRACK", :drying, 85_000)])
+    expect caught.json_at("defects.0.missed_by") == `["drying"]`
+    pass_at("C", [:finishing])
+    _ = set_checklist(:assembly, ["WARP"])
+    scene(ann, order_id)
+  })
+}
+
+fn missed_by() -> Text {
+  admin().get("/pieces/C").json_at("checks.3.defects.0.missed_by")
+}
+
+fn down_the_line(report: Reply, field: Str) -> List<Int> {
+  List.filled_by(4, place => report.int_at("stations.{place}.{field}"))
+}
+
+// Returns each of the defect's corrections as its old type and its new one.
+fn type_changes(id: Int) -> List<Text> {
+  all_items("/defects/{id}/corrections?limit=1").map(item => {
+    fields = json.parse(item)
+    "{fields.at("old_defect_type").text()} {fields.at("new_defect_type").text()}"
+  })
+}
+
+test "a corrected type moves the cause, the blame and the name that the buyer sees" {
+  with_mistaken_crack((ann, order_id) => {
+    reply = add_person("lan", :supervisor).client.patch("/defects/1", `{"defect_type":"WARP"}`)
+    expect reply.status() == 200
+    expect reply.body == `{"defect_type":"WARP","origin":"drying","repair_cost":85000}`
+    expect missed_by() == `["machining"]`
+
+    escapes = admin().get("/reports/escapes?lot=LC")
+    expect escapes.json_at("stations.0.caused") == `{"defects":1,"cost":85000}`
+    expect down_the_line(escapes, "missed") == [0, 1, 0, 0]
+    expect down_the_line(escapes, "not_on_checklist") == [1, 0, 1, 0]
+    expect admin().get("/reports/causes?lot=LC").json_at("items")
+      == `[{"origin":"drying","defect_type":"WARP","cost":85000,"defects":1,"pieces":1}]`
+    expect admin().get("/reports/yield?lot=LC").int_at("failed") == 1
+
+    seen = ann.client.get("/orders/{order_id}/final-inspections")
+    expect seen.int_at("items.0.attempt") == 1 and seen.json_at("items.0.defects") == `["Warp"]`
+  })
+}
+
+test "each change of type is listed once, and an unknown type changes nothing" {
+  with_mistaken_crack((_, _) => {
+    for _ in 0..2 {
+      expect admin().patch("/defects/1", `{"defect_type":"WARP"}`).status() == 200
+    }
+
+    kept = admin().get("/defects/1/corrections")
+    expect type_changes(1) == ["CRACK WARP"]
+    for when in ["old", "new"] {
+      expect kept.text_at("items.0.{when}_origin") == "drying"
+      expect kept.int_at("items.0.{when}_cost") == 85_000
+    }
+
+    history = admin().get("/pieces/C").body
+    unknown = admin().patch("/defects/1", `{"defect_type":"NOPE","repair_cost":1}`)
+    expect_refusal(unknown, 400, "unknown_defect_type")
+    expect admin().patch("/defects/1", `{"defect_type":null}`).status() == 400
+    expect admin().get("/pieces/C").body == history
+
+    expect admin().patch("/defects/1", `{"defect_type":"CRACK","origin":"machining"}`).status()
+      == 200
+    expect type_changes(1) == ["CRACK WARP", "WARP CRACK"]
+    expect missed_by() == "[]"
+  })
+}
+
+test "a type and an origin that are corrected at once both move the blame" {
+  with_mistaken_crack((_, _) => {
+    clients = ["lan", "hoa"].map(name => add_person(name, :supervisor).client)
+    bodies = [`{"defect_type":"WARP"}`, `{"origin":"machining"}`]
+    statuses = simulate(only: [], () => {
+      tasks.map_index(2, i => clients[i].patch("/defects/1", bodies[i]).status())
+    })
+
+    expect statuses == [200, 200] and missed_by() == `["machining"]`
+    expect admin().get("/reports/escapes").int_at("stations.1.caused.defects") == 1
+    changes = type_changes(1)
+    expect changes == ["CRACK WARP", "WARP WARP"] or changes == ["CRACK CRACK", "CRACK WARP"]
+  })
+}
+
+test "a correction from before the upgrade shows the type that its defect then had" {
+  inserts: List<Sql> = [
+    "insert into defect_type (code, name) values ('CRACK', 'Crack'), ('WARP', 'Warp'), ('RUN', 'Run')",
+    "insert into piece (serial, model, lot) values ('P1', 'CHAIR', 'L1')",
+    """
+      with added as (
+        insert into piece_check (piece_id, station, attempt, verdict, checklist_id, inspector_id)
+        values (1, 'drying', 1, 'rework', 1, 1) returning id)
+      insert into defect (check_id, defect_type, origin, repair_cost, covered_by)
+      select id, code, 'drying', 7, array[]::text[] from added, unnest(array['CRACK', 'RUN']) code
+      """,
+    """
+      insert into correction (defect_id, old_origin, new_origin, old_cost, new_cost, supervisor_id)
+      values (1, 'drying', 'drying', 5, 6, 1), (2, 'drying', 'drying', 5, 7, 1),
+        (1, 'drying', 'drying', 6, 7, 1)
+      """,
+  ]
+  before_type_corrections = database.Migrations.steps[..30]
+  test_db.run(main.main, before_type_corrections, inserts: inserts, () => {
+    expect type_changes(1) == ["CRACK CRACK", "CRACK CRACK"]
+    for body in [`{"defect_type":"WARP"}`, `{"defect_type":"RUN"}`] {
+      expect admin().patch("/defects/1", body).status() == 200
+    }
+
+    expect type_changes(1) == ["CRACK CRACK", "CRACK CRACK", "CRACK WARP", "WARP RUN"]
+    expect type_changes(2) == ["RUN RUN"]
   })
 }
