@@ -1,6 +1,6 @@
 // Runs generated work through the server and through a plain model of SPEC.md, and compares the
-// reports and what each buyer sees. The model calls none of the server's code, and knows stations
-// only by their position.
+// reports, the histories, the corrections and what each buyer sees. The model calls none of the
+// server's code, and knows stations only by their position.
 import json
 import keys
 import server/scenarios { Reply, move_clock }
@@ -39,8 +39,8 @@ type Action =
   | try_to_give_up(PieceNumber, Place)
   | toggle_checklist(Place, TypeNumber)
   | try_to_pass(PieceNumber, Place)
-  // Picks one of the defects so far, and gives it an origin and a cost.
-  | correct(u8, Place?, u16?)
+  // Picks one of the defects so far, and gives it a type, an origin and a cost.
+  | correct(u8, TypeNumber?, Place?, u16?)
   | move(PieceNumber, Labels)
 
 type Actions = List<Action> where it.size <= 20
@@ -58,7 +58,7 @@ data Filter {
 
 data ModelDefect { id: Int, kind: Int, origin: Int, caught_at: Int, cost: Int }
 
-data FinalInspection { verdict: Text, checked_at: Text, kinds: List<Int> }
+data FinalInspection { verdict: Text, checked_at: Text, defect_ids: List<Int> }
 
 data ModelPiece {
   labels: Labels,
@@ -72,9 +72,11 @@ data ModelPiece {
 }
 
 data Model {
+  supervisor: Person,
   buyers: List<Person> = [],
   order_ids: List<Int> = [],
   pieces: List<ModelPiece> = [],
+  defect_changes: List<(ModelDefect, ModelDefect)> = [],  // Each is as it was, and as it became.
   checklists: Set<(Int, Int)> = Set.of([(0, 0), (1, 0), (1, 1), (2, 1), (3, 0)]),
 }
 
@@ -101,7 +103,7 @@ fn Model.check(edit self, number: Int, flaws: [Flaw], scraps: Bool) {
     piece.final_inspections.push(FinalInspection {
       verdict: if scraps { "scrapped" } else if flaws.is_empty() { "passed" } else { "rework" },
       checked_at: reply.text_at("checked_at"),
-      kinds: flaws.map(flaw => Int(flaw.kind)),
+      defect_ids: List.filled_by(flaws.size, i => reply.int_at("defects.{i}.id")),
     })
   }
 
@@ -126,22 +128,27 @@ fn Model.check(edit self, number: Int, flaws: [Flaw], scraps: Bool) {
   }
 }
 
-fn Model.correct(edit self, pick: Int, origin: Place?, cost: u16?) {
+fn Model.correct(edit self, pick: Int, kind: TypeNumber?, origin: Place?, cost: u16?) {
   ids = @pieces.flat_map(piece => piece.defects.map(defect => defect.id))
   if ids.is_empty() { return }
 
   id = ids[pick % ids.size]
   var body = json.object()
+  if kind is some(number) { body = body.put("defect_type", type_codes[number]) }
   if origin is some(place) { body = body.put("origin", Station.all[place]) }
   if cost is some(amount) { body = body.put("repair_cost", amount) }
-  status = admin().patch("/defects/{id}", body.finish()).status()
+  status = @supervisor.client.patch("/defects/{id}", body.finish()).status()
 
   for edit piece in @pieces {
     edit defect = piece.defects.first_where(each => each.id == id) else continue
     expect status == if origin is some(place) and place > defect.caught_at { 400 } else { 200 }
     if status != 200 { return }
+
+    was = defect
+    if kind is some(number) { defect.kind = number }
     if origin is some(place) { defect.origin = place }
     if cost is some(amount) { defect.cost = amount }
+    if defect != was { @defect_changes.push((was, defect)) }
   }
 }
 
@@ -182,14 +189,14 @@ fn Model.act(edit self, action: Action) {
     } else {
       expect inspect("P{number}", Station.all[place]).status() == 409
     }
-    :correct(pick, origin, cost) => @correct(pick, origin, cost)
+    :correct(pick, kind, origin, cost) => @correct(pick, kind, origin, cost)
     :move(number, labels) => @move(number, labels)
   }
 }
 
 // The actions come a day after the last piece, since a date picks pieces and not their checks.
 fn work(starts: [Start], actions: [Action]) -> Model {
-  var model = Model {}, day = 0
+  var model = Model { supervisor: add_person("lan", :supervisor) }, day = 0
   move_clock(24h * 5)
   for code in type_codes { _ = add_defect_type(code) }
   for place in 0..4 { model.send_checklist(place) }
@@ -477,6 +484,52 @@ fn Model.compare_reports(self, filter: Filter) {
   }
 }
 
+// ## Histories and corrections
+
+fn compare_history(piece: ModelPiece, history: Reply) {
+  expected = piece.defects.map(defect => {
+    passed = Station.all[defect.origin..defect.caught_at]
+    json.object()
+      .put("id", defect.id)
+      .put("defect_type", type_codes[defect.kind])
+      .put("origin", Station.all[defect.origin])
+      .put("repair_cost", defect.cost)
+      .put("distance", passed.size)
+      .put("missed_by", passed.filter(station => piece.looked_for.has((Int(station), defect.kind))))
+      .finish()
+  })
+
+  var shown = List<Text>()
+  for check in 0..history.int_at("checks.size") {
+    for i in 0..history.int_at("checks.{check}.defects.size") {
+      shown.push(history.json_at("checks.{check}.defects.{i}"))
+    }
+  }
+
+  expect shown == expected
+}
+
+// Returns the values of these fields, for each item of a list.
+fn fields_of(target: Str, names: [Text]) -> List<Text> {
+  all_items("{target}?").map(item => {
+    fields = json.parse(item)
+    names.map(name => fields.at(name).json().text().replace("\"", "")).join(" ")
+  })
+}
+
+fn ModelDefect.describe(self) -> Text { "{type_codes[@kind]} {Station.all[@origin].name} {@cost}" }
+
+fn Model.compare_defect_corrections(self, id: Int) {
+  names: List<Text> = [
+    "old_defect_type", "old_origin", "old_cost", "new_defect_type", "new_origin", "new_cost",
+    "supervisor_id",
+  ]
+  expect fields_of("/defects/{id}/corrections", names)
+    == @defect_changes
+      .filter(((was, _)) => was.id == id)
+      .map(((was, now)) => "{was.describe()} {now.describe()} {@supervisor.id}")
+}
+
 // ## What the buyers see
 
 // The whole reply follows from the buyer's own pieces' checks at finishing.
@@ -485,6 +538,7 @@ fn Model.compare_final_inspections(self, order: Label) {
   for number, piece in @pieces {
     if piece.labels.order != order { continue }
     for earlier, inspection in piece.final_inspections {
+      found = piece.defects.filter(defect => inspection.defect_ids.has(defect.id))
       items.push(
         json.object()
           .put("serial", "P{number}")
@@ -492,7 +546,7 @@ fn Model.compare_final_inspections(self, order: Label) {
           .put("attempt", earlier + 1)
           .put("verdict", inspection.verdict)
           .put("checked_at", inspection.checked_at)
-          .put("defects", inspection.kinds.map(kind => "Lỗi {type_codes[kind]}"))
+          .put("defects", found.map(defect => "Lỗi {type_codes[defect.kind]}"))
           .finish()
       )
     }
@@ -548,6 +602,11 @@ fn Model.compare_all(self, combined: Filter) {
     @compare_progress(order)
   }
 
+  for number, piece in @pieces {
+    compare_history(piece, admin().get("/pieces/P{number}"))
+    for defect in piece.defects { @compare_defect_corrections(defect.id) }
+  }
+
   // Whatever the model let through, every scrapped piece has a defect to charge.
   expect @pieces.all(piece => not piece.is_scrapped or not piece.defects.is_empty())
 }
@@ -579,9 +638,15 @@ test "the reports agree with the model after a busy week" {
     :pass_through(1, 1),
     :scrap(1, flaws_of(0, 1, 5000)),
     :pass_through(2, 1),
-    :correct(2, 0, none),
-    :correct(1, 3, 45),
-    :correct(3, 2, 1),
+    :correct(2, none, 0, none),
+    :correct(1, none, 3, 45),
+    :correct(3, none, 2, 1),
+    :correct(0, 1, none, none),
+    :correct(0, 1, 0, 900),
+    :correct(2, 0, 1, 75),
+    :correct(3, 1, none, none),
+    :correct(4, 0, 3, none),
+    :correct(5, 1, 0, none),
     :move(1, Labels { model: 1, lot: 0, order: 1 }),
     :move(2, Labels { model: 0, lot: 1, order: 0 }),
   ]
@@ -595,7 +660,7 @@ test "the reports agree with the model after repairs that didn't work" {
   actions: List<Action> = [
     :fail_to_repair(0, flaws_of(0, 0, 900, Flaw { kind: 1, origin: 0, cost: 40 })),
     :try_to_give_up(0, start.stations),
-    :correct(0, none, 5000),
+    :correct(0, none, none, 5000),
     :try_to_give_up(1, start.stations),
     :reject(1, flaws_of(0, 0, 300)),
     :try_to_give_up(1, 3 - start.stations),
