@@ -5,7 +5,7 @@
 1. A piece counts as a first-time pass only if all four stations passed it and it was never repaired.
 2. A piece with several defects is one failed piece.
 3. Each repair cost is charged once, in full, to the station that caused the defect.
-4. A station is blamed for missing a defect only if the defect was already there, and was on its checklist when it passed the piece.
+4. A station is blamed for missing a defect only if the defect was already there, and its present type was on the checklist by which the station passed the piece.
 5. A buyer sees the final inspections of their own orders, and nothing else.
 6. No piece skips a station, and a recorded check is never lost or undone.
 7. Once a token has been revoked or replaced, nothing more is saved with it.
@@ -16,6 +16,7 @@
 12. An order's progress counts no piece twice, however many checks or defects it has had.
 13. An order's `ready` is the number of its final inspections that passed.
 14. A check that names its attempt or its checklist is saved with exactly those, or not at all.
+15. Each change to a defect is recorded once, with who made it, and that record is never altered or lost.
 
 ## Other rules
 
@@ -30,7 +31,8 @@
 - A scrapped piece is a failed piece. Its loss is entered as its defects' repair cost. For a defect that's already recorded, a supervisor corrects that cost.
 - The inspector names each defect's origin, which can't be after the station that caught it. A station may report a defect that isn't on its checklist.
 - A station has one checklist for all models, which starts empty. Blame goes by the one that it had when it passed the piece, so a later change alters no report.
-- A check can't be withdrawn, even if it was made by mistake. A supervisor can correct a defect's origin and cost, and the piece stays failed.
+- A check can't be withdrawn, even if it was made by mistake. A supervisor can correct a defect's type, origin and cost, and the piece stays failed.
+- Once a defect's type is corrected, the history, the reports and the final inspections read as if the inspector had picked that type. A retry of the check still gets its first reply.
 - A station's own yield counts the pieces that it checked, and a failure there is one that it caught, wherever that began.
 - `running_percent` multiplies a share for each station: of the pieces that it has checked and that no earlier station failed, those that it passed at the first attempt. A station with no such pieces is left out.
 - Percentages are rounded down to two places, once. `percent` is null if no piece has passed or failed, and `running_percent` if none has been checked.

@@ -59,7 +59,7 @@ The roles are buyer, inspector, supervisor and admin, and each may also do what 
 | `PUT /checklists/:station` | supervisor | `defect_types` |
 | `POST /orders` | supervisor | `buyer_id`, `reference` |
 | `PATCH /pieces/:serial` | supervisor | Any of `model`, `lot` and `order_id` |
-| `PATCH /defects/:id` | supervisor | `origin`, `repair_cost` or both |
+| `PATCH /defects/:id` | supervisor | Any of `defect_type`, `origin` and `repair_cost` |
 | `GET /defects/:id/corrections`, `GET /accounts` | supervisor | |
 | `POST /accounts` | admin | `name`, `role`. The reply has the account's bearer token |
 | `POST` or `DELETE /accounts/:id/token` | admin | Replaces or revokes that token |
@@ -125,7 +125,7 @@ Cost and blame:
 
 - Each station is charged exactly the defects that began there and their cost, and the four charges add up to the total. `caught_at` splits each charge exactly by the station that caught the defects.
 - `by_distance` has each defect once, at the distance that it traveled. Each mean distance is the true mean, to the nearest hundredth.
-- A station is blamed for missing a defect exactly when the defect began there or earlier, was caught later, and was on the checklist by which the station passed the piece. Any other defect that got past it is in its `not_on_checklist`. That a check is saved with the checklist that its station had at the time is only tested.
+- A station is blamed for missing a defect exactly when the defect began there or earlier, was caught later, and was on the checklist by which the station passed the piece. Any other defect that got past it is in its `not_on_checklist`. That a check is saved with the checklist that its station had at the time is only tested, and so is finding those checklists again when a defect's type is corrected.
 
 Comparisons and orders:
 
@@ -142,10 +142,10 @@ Access:
 - A check, a checklist or a correction isn't changed, and a check, a defect or a correction isn't deleted.
 - A pass has no defects. Any other check has at least one, unless it's a scrapping that follows that station's check for repair. So every scrapped piece has a defect.
 - No defect begins after it's caught.
-- The stations that a defect can be blamed on are exactly the earlier ones that passed the piece with its type on their checklist.
-- A defect keeps its type and its check, and its origin and cost only change as its latest correction says.
+- The stations that a defect can be blamed on are exactly the earlier ones that passed the piece with its present type on their checklist.
+- A defect keeps its check, and its type, origin and cost only change as its latest correction says.
 
-The rules on the order of checks and on blame are checked as a row is added, so they weren't run on rows from before their migrations. Truncating those tables is refused too, but nothing stops the database's owner from dropping a rule.
+The rules on the order of checks and on blame are checked as a row is added or changed, so they weren't run on rows from before their migrations. Truncating those tables is refused too, but nothing stops the database's owner from dropping a rule.
 
 ### Checked on every comparison
 
@@ -154,6 +154,7 @@ Postgres works out `checked`, `running_percent` and `cost_per_piece` for itself,
 ### Only tested
 
 - **The SQL behind the reports, and the order of causes and of a comparison's rows.** Generated work passes, repairs and moves pieces, scraps them with and without new defects, changes checklists and corrects defects. Every figure of the four reports is then compared with a plain model, under each filter, with each split of the causes and five of the comparison's seven. A comparison's rows also have to add up to the yield and escapes reports, and come in the same order a page at a time.
+- **Histories and corrections.** After the same work, each defect's `missed_by` and its list of corrections are compared with the model. A correction from before types could be corrected has to show the type that its defect then had.
 - **An order's progress.** After the same work, the buyer's numbers and the factory's are compared with the model, and `ready` with the final inspections that passed. test/progress.py asks while inspectors work, to see that the numbers are from one moment, and while every report's turn is taken.
 - **That a report or a list of pieces ignores no part of its query.** src/queries.tests sends each parameter to each of those routes, spelled rightly and wrongly, with and without a value.
 - **What a buyer sees.** src/privacy.tests plays three scenes with and without a secret: what happened before finishing, a defect's cost and origin, and another buyer's order. A buyer's replies from every route have to be the same, byte for byte. A fourth looks for any number that's from a counter. The model also gives each buyer's whole list of final inspections. Nothing compares how long a reply takes.

@@ -208,7 +208,7 @@ pub type Defects {}
 
 Defects is tables.Shared {
   name = "defect"
-  fixed = ["check_id", "defect_type", "covered_by"]
+  fixed = ["check_id"]
 }
 
 pub Defects is row_ids.Table {

@@ -5,18 +5,22 @@ import ./line { Station }
 // A station passed the piece, working from this checklist.
 pub data Pass is Row { station: Station, checklist: List<Text> }
 
-// Returns the stations that passed the piece while this type of defect was on their checklist.
-pub fn covering(passes: [Pass], defect_type: Text) -> List<Station> {
+// Returns the stations that passed the piece before the defect was caught, while its type was on
+// their checklist. By the time of a correction, `passes` may have later ones too.
+pub fn covering(passes: [Pass], defect_type: Text, caught_at: Station) -> List<Station> {
   claim every station: Station {
     result.has(station)
-      == any pass in passes { pass.station == station and pass.checklist.has(defect_type) }
+      == (Int(station) < Int(caught_at)
+        and any pass in passes { pass.station == station and pass.checklist.has(defect_type) })
   }
 
-  passes.filter(pass => pass.checklist.has(defect_type)).map(pass => pass.station)
+  passes
+    .filter(pass => pass.station.is_before(caught_at) and pass.checklist.has(defect_type))
+    .map(pass => pass.station)
 }
 
-// `covered_by` is what `covering` returned when the defect was found. It includes stations before
-// the origin, so that it stays true if a supervisor corrects the origin.
+// `covered_by` is what `covering` returns for the defect's present type. It includes stations
+// before the origin, so that it doesn't depend on that.
 pub data Trail { origin: Station, caught_at: Station, covered_by: List<Station> }
   where Int(origin) <= Int(caught_at)
 
@@ -50,7 +54,7 @@ pub fn Trail.missed_by(self) -> List<Station> {
 // Nobody is blamed for what they weren't asked to look for, for what wasn't there yet, or for what
 // they caught.
 pub proof fn blame_is_fair(trail: Trail, passes: [Pass], defect_type: Text, station: Station) {
-  require trail.covered_by == covering(passes, defect_type)
+  require trail.covered_by == covering(passes, defect_type, trail.caught_at)
   require trail.was_missed_by(station)
   claim any pass in passes { pass.station == station and pass.checklist.has(defect_type) }
   claim Int(station) >= Int(trail.origin) and station != trail.caught_at

@@ -8,7 +8,7 @@ import server/http { Created }
 import server/row
 import server/row_ids { Id }
 import server/verbs { Verbs }
-import ./access { Checks, Credential, Defects, Inspector }
+import ./access { Checks, Credential, Defects, Inspector, Pieces }
 import ./blame { Pass, Trail }
 import ./checklists
 import ./line { Check, Outcome, Station, Verdict }
@@ -91,7 +91,7 @@ fn record_check(
     """))
   if new.defects.is_empty() { return Created(view_of(added, [])) }
 
-  passes = passes_of(inspector, edit tx, piece)
+  passes = passes_of(inspector, edit tx, piece.id)
   _ = tx.insert_all(
     access.defects(inspector),
     new.defects.map(defect => DefectRow {
@@ -99,7 +99,7 @@ fn record_check(
       defect_type: defect.defect_type,
       origin: defect.origin,
       repair_cost: defect.repair_cost,
-      covered_by: blame.covering(passes, defect.defect_type),
+      covered_by: blame.covering(passes, defect.defect_type, new.station),
     }),
   )
   Created(view_of(added, defects_of(inspector, edit tx, piece)))
@@ -129,12 +129,12 @@ fn require_room(inspector: Inspector, edit tx: Tx, piece: Piece, added: Size) {
   }
 }
 
-fn passes_of(inspector: Inspector, edit tx: Tx, piece: Piece) -> List<Pass> {
+pub fn passes_of(inspector: Inspector, edit tx: Tx, piece_id: Id<Pieces>) -> List<Pass> {
   tx.all<Pass>("""
     select piece_check.station, checklist.defect_types as checklist
     from {access.checks(inspector)}
     join {access.checklists(inspector)} on checklist.id = piece_check.checklist_id
-    where piece_id = {piece.id} and verdict = 'passed'
+    where piece_id = {piece_id} and verdict = 'passed'
     """)
 }
 

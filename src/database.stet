@@ -253,5 +253,40 @@ pub Migrations is db.Schema {
         """,
     ),
     db_rules.drop("passed_means_no_defect"),
+
+    // A correction is never changed, so both are null in one that an earlier build saved.
+    db.step(
+      "add_correction_types",
+      "alter table correction add column old_defect_type text, add column new_defect_type text",
+    ),
+
+    // These three take the place of defect_stays_as_found.
+    db_rules.on_update("defect_keeps_its_check", "defect", "new.check_id = old.check_id"),
+    db_rules.on_update(
+      "type_follows_correction",
+      "defect",
+      """
+        new.defect_type = old.defect_type
+          or (old.defect_type, new.defect_type) = (
+            select old_defect_type, new_defect_type from correction
+            where defect_id = new.id order by id desc limit 1)
+        """,
+    ),
+    db_rules.on_update(
+      "blame_follows_present_type",
+      "defect",
+      """
+        array(select listed from unnest(new.covered_by) listed order by 1) = array(
+          select prior.station from piece_check caught
+          join piece_check prior on prior.piece_id = caught.piece_id
+          join checklist on checklist.id = prior.checklist_id
+          where caught.id = new.check_id and prior.verdict = 'passed'
+            and array_position(array['drying', 'machining', 'assembly', 'finishing'], prior.station)
+              < array_position(array['drying', 'machining', 'assembly', 'finishing'], caught.station)
+            and new.defect_type = any(checklist.defect_types)
+          order by 1)
+        """,
+    ),
+    db_rules.drop("defect_stays_as_found"),
   ]
 }

@@ -208,12 +208,32 @@ test "the database takes a defect only with the stations whose checklists covere
     }
 
     expect test_db.rows("select count(*) from defect") == [["3"]]
-    expect breaks("defect_stays_as_found", "update defect set covered_by = array['drying']")
-    expect breaks("defect_stays_as_found", "update defect set defect_type = 'CRACK'")
+    expect breaks("blame_follows_present_type", "update defect set covered_by = array['drying']")
     expect breaks(
-      "defect_stays_as_found",
+      "type_follows_correction",
+      "update defect set defect_type = 'CRACK', covered_by = array['drying']",
+    )
+    expect breaks(
+      "defect_keeps_its_check",
       "update defect set check_id = (select min(check_id) from defect) where defect_type = 'CRACK'",
     )
+
+    // Defect 2 is the warp that assembly caught. As a crack, it's held to the same list.
+    for covered_by in lists {
+      is_refused = breaks(
+        "blame_follows_present_type",
+        """
+          with corrected as (
+            insert into correction (defect_id, old_defect_type, new_defect_type,
+              old_origin, new_origin, old_cost, new_cost, supervisor_id)
+            values (2, 'WARP', 'CRACK', 'drying', 'drying', 5, 5, 1))
+          update defect set defect_type = 'CRACK', covered_by = {covered_by}::text[] where id = 2
+          """,
+      )
+      expect is_refused == (covered_by != [:drying])
+    }
+
+    expect test_db.rows("select defect_type from defect where id = 2") == [["CRACK"]]
   })
 }
 
