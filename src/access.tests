@@ -30,6 +30,7 @@ test "each route turns away the roles below its own" {
     ("PUT", "/checklists/drying", :supervisor),
     ("POST", "/orders", :supervisor),
     ("PATCH", "/pieces/P9", :supervisor),
+    ("GET", "/pieces/P9/corrections", :supervisor),
     ("PATCH", "/defects/9", :supervisor),
     ("GET", "/defects/9/corrections", :supervisor),
     ("GET", "/reports/yield", :supervisor),
