@@ -288,5 +288,37 @@ pub Migrations is db.Schema {
         """,
     ),
     db_rules.drop("defect_stays_as_found"),
+    db.step(
+      "create_piece_correction",
+      """
+        create table piece_correction (
+          id bigserial primary key,
+          piece_id bigint not null references piece,
+          old_model text not null,
+          new_model text not null,
+          old_lot text not null,
+          new_lot text not null,
+          old_order_id bigint references buyer_order,
+          new_order_id bigint references buyer_order,
+          supervisor_id bigint not null references account,
+          corrected_at timestamptz not null default clock_timestamp());
+        create index piece_correction_by_piece on piece_correction (piece_id, id)
+        """,
+    ),
+    db_rules.on_update("piece_correction_is_final", "piece_correction", "false"),
+    db_rules.on_delete("piece_correction_is_kept", "piece_correction", "false"),
+
+    // A piece's model, lot and order only change as its latest correction says.
+    db_rules.on_update(
+      "labels_follow_correction",
+      "piece",
+      """
+        (new.model, new.lot, new.order_id) is not distinct from (old.model, old.lot, old.order_id)
+          or (
+            select (old_model, old_lot, old_order_id, new_model, new_lot, new_order_id)
+              is not distinct from (old.model, old.lot, old.order_id, new.model, new.lot, new.order_id)
+            from piece_correction where piece_id = new.id order by id desc limit 1)
+        """,
+    ),
   ]
 }

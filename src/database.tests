@@ -6,8 +6,8 @@ import server/test_db
 import ./line { Check, Station, Verdict }
 import ./main
 import ./scenes {
-  add_defect_type, add_piece, admin, fault, inspect, pass_at, server_keys, set_checklist,
-  with_server,
+  add_defect_type, add_order, add_person, add_piece, admin, fault, inspect, pass_at, server_keys,
+  set_checklist, with_server,
 }
 
 with scenarios
@@ -252,5 +252,32 @@ test "the database lets no charge change without a correction, and keeps each co
     expect breaks("charge_follows_correction", "update defect set repair_cost = 0")
     expect breaks("correction_is_final", "update correction set new_cost = 1")
     expect breaks("correction_is_kept", "delete from correction")
+  })
+}
+
+test "the database lets no piece's model, lot or order change without a correction, and keeps each" {
+  with_piece(() => {
+    order_id = add_order(add_person("ann", :buyer), "PO-1").int_at("id")
+    for body in [
+      "\{\"order_id\":{order_id}}",
+      `{"order_id":null}`,
+      `{"lot":"L2"}`,
+      `{"lot":"L1"}`,
+    ] {
+      expect admin().patch("/pieces/P1", body).status() == 200
+    }
+
+    // An earlier correction can't be used again, and nor can another piece's.
+    _ = add_piece("P2", lot: "L2", order_id: order_id)
+    _ = add_piece("P3", lot: "L2")
+    rule = "labels_follow_correction"
+    expect breaks(rule, "update piece set model = 'TABLE' where serial = 'P1'")
+    expect breaks(rule, "update piece set lot = 'L2' where serial = 'P1'")
+    expect breaks(rule, "update piece set order_id = {order_id} where serial = 'P1'")
+    expect breaks(rule, "update piece set order_id = null where serial = 'P2'")
+    expect breaks(rule, "update piece set lot = 'L1' where serial = 'P3'")
+
+    expect breaks("piece_correction_is_final", "update piece_correction set new_lot = 'L3'")
+    expect breaks("piece_correction_is_kept", "delete from piece_correction")
   })
 }

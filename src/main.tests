@@ -69,6 +69,7 @@ data ModelPiece {
   defects: List<ModelDefect> = [],
   looked_for: Set<(Int, Int)> = Set(),  // Each station that passed it, with each type on its list.
   final_inspections: List<FinalInspection> = [],
+  moves: List<(Labels, Labels)> = [],  // Each is from, and to.
 }
 
 data Model {
@@ -157,8 +158,11 @@ fn Model.order_id(self, labels: Labels) -> Int? { labels.order.map(order => @ord
 fn Model.move(edit self, number: Int, labels: Labels) {
   order_id = @order_id(labels).map(id => "{id}") else "null"
   body = "\{\"model\":\"M{labels.model}\",\"lot\":\"L{labels.lot}\",\"order_id\":{order_id}}"
-  expect admin().patch("/pieces/P{number}", body).status() == 200
-  @pieces[number].labels = labels
+  expect @supervisor.client.patch("/pieces/P{number}", body).status() == 200
+
+  edit piece = @pieces[number]
+  if labels != piece.labels { piece.moves.push((piece.labels, labels)) }
+  piece.labels = labels
 }
 
 fn Model.act(edit self, action: Action) {
@@ -530,6 +534,19 @@ fn Model.compare_defect_corrections(self, id: Int) {
       .map(((was, now)) => "{was.describe()} {now.describe()} {@supervisor.id}")
 }
 
+fn Model.describe(self, labels: Labels) -> Text {
+  "M{labels.model} L{labels.lot} {@order_id(labels).map(id => "{id}") else "null"}"
+}
+
+fn Model.compare_piece_corrections(self, number: Int) {
+  names: List<Text> = [
+    "old_model", "old_lot", "old_order_id", "new_model", "new_lot", "new_order_id", "supervisor_id",
+  ]
+  expect fields_of("/pieces/P{number}/corrections", names) == @pieces[number].moves.map(
+    ((was, now)) => "{@describe(was)} {@describe(now)} {@supervisor.id}"
+  )
+}
+
 // ## What the buyers see
 
 // The whole reply follows from the buyer's own pieces' checks at finishing.
@@ -604,6 +621,7 @@ fn Model.compare_all(self, combined: Filter) {
 
   for number, piece in @pieces {
     compare_history(piece, admin().get("/pieces/P{number}"))
+    @compare_piece_corrections(number)
     for defect in piece.defects { @compare_defect_corrections(defect.id) }
   }
 
@@ -648,6 +666,9 @@ test "the reports agree with the model after a busy week" {
     :correct(4, 0, 3, none),
     :correct(5, 1, 0, none),
     :move(1, Labels { model: 1, lot: 0, order: 1 }),
+    :move(2, Labels { model: 1, lot: 1, order: 1 }),
+    :move(2, Labels { model: 1, lot: 1, order: none }),
+    :move(2, Labels { model: 0, lot: 1, order: 0 }),
     :move(2, Labels { model: 0, lot: 1, order: 0 }),
   ]
   with_server(() => work(starts, actions)
