@@ -16,7 +16,7 @@
 12. An order's progress counts no piece twice, however many checks or defects it has had.
 13. An order's `ready` is the number of its final inspections that passed.
 14. A check that names its attempt or its checklist is saved with exactly those, or not at all.
-15. Each change to a defect is recorded once, with who made it, and that record is never altered or lost.
+15. Each change to a defect, or to a piece's model, lot or order, is recorded once with who made it, and that record is never altered or lost.
 
 ## Other rules
 
@@ -50,6 +50,7 @@
 - An order's id is a random number of up to 15 digits, so that it doesn't count other buyers' orders. Orders are listed oldest first, by `added_at`. Those from before that field have the time of the upgrade, and keep the small ids that a counter gave them.
 - References are compared byte for byte, so `PO-1`, `po-1` and `PO-1 ` are three orders.
 - If a piece is moved to another order, its final inspections go with it, and it counts in that order's progress.
+- A piece's list of corrections begins at the upgrade that added it, and earlier changes are unknown. An older build that's still running then gets 500 for such a change, since it wouldn't record it.
 - An order's progress goes by each piece's latest check: `ready` if finishing passed it, `in_repair` if it was sent for repair, and `scrapped` if it was scrapped. Any other piece is in none.
 - A buyer may not learn of repairs or scrappings before finishing, so their progress goes by finishing's checks alone.
 - An order's three numbers are from one moment, and don't wait for a report's turn.

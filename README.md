@@ -60,7 +60,7 @@ The roles are buyer, inspector, supervisor and admin, and each may also do what 
 | `POST /orders` | supervisor | `buyer_id`, `reference` |
 | `PATCH /pieces/:serial` | supervisor | Any of `model`, `lot` and `order_id` |
 | `PATCH /defects/:id` | supervisor | Any of `defect_type`, `origin` and `repair_cost` |
-| `GET /defects/:id/corrections`, `GET /accounts` | supervisor | |
+| `GET /pieces/:serial/corrections`, `GET /defects/:id/corrections`, `GET /accounts` | supervisor | |
 | `POST /accounts` | admin | `name`, `role`. The reply has the account's bearer token |
 | `POST` or `DELETE /accounts/:id/token` | admin | Replaces or revokes that token |
 | `GET /healthz` | anyone | It doesn't ask the database |
@@ -72,6 +72,13 @@ The four reports and `GET /pieces` answer 400, with the parameter's name in `fie
 **Send `attempt` with every check.** It's 1 for a piece's first check at a station, and one more after each repair there. If the check wouldn't get that number, it gets 409 `wrong_attempt` and isn't saved, so read the piece again. A check that leaves it out, or sends null, is taken as whichever attempt is next. Its pass may then be taken as the check after a repair that never happened, and a chair in which another inspector has just found a crack shows as `ready`. Its defects are also charged twice if it's sent again under a new key, from another account or after a day.
 
 **Send `checklist_id` too.** It's the `id` of the checklist that the inspector read from `GET /checklists/:station`. If that isn't the station's present one, the check gets 409 `checklist_changed` and isn't saved. A check that leaves it out, or sends null, is saved under the present checklist, so the station may be blamed for missing a defect that its inspector was never asked to look for.
+
+Each `PATCH` that changes a piece or a defect adds one item to its `corrections`, which are listed oldest first. An item has `id`, `supervisor_id` and `corrected_at`, and an `old_` and a `new_` field for each of these:
+
+| A correction of | Fields |
+|-|-|
+| A piece | `model`, `lot` and `order_id`, which is null for no order |
+| A defect | `defect_type`, `origin` and `cost` |
 
 An order's progress is three numbers, such as `{"ready": 3, "in_repair": 1, "scrapped": 1}`. Each piece that's on the order now goes by its latest check: finishing passed it, or it was sent for repair, or it was scrapped. Any other piece is in none of them. **A buyer's numbers count only final inspections,** so they leave out a piece that's in repair or was scrapped at an earlier station. The factory's people get every station's, and `ready` is the same for both.
 
@@ -144,6 +151,7 @@ Access:
 - No defect begins after it's caught.
 - The stations that a defect can be blamed on are exactly the earlier ones that passed the piece with its present type on their checklist.
 - A defect keeps its check, and its type, origin and cost only change as its latest correction says.
+- A piece's model, lot and order only change as its latest correction says.
 
 The rules on the order of checks and on blame are checked as a row is added or changed, so they weren't run on rows from before their migrations. Truncating those tables is refused too, but nothing stops the database's owner from dropping a rule.
 
@@ -154,7 +162,7 @@ Postgres works out `checked`, `running_percent` and `cost_per_piece` for itself,
 ### Only tested
 
 - **The SQL behind the reports, and the order of causes and of a comparison's rows.** Generated work passes, repairs and moves pieces, scraps them with and without new defects, changes checklists and corrects defects. Every figure of the four reports is then compared with a plain model, under each filter, with each split of the causes and five of the comparison's seven. A comparison's rows also have to add up to the yield and escapes reports, and come in the same order a page at a time.
-- **Histories and corrections.** After the same work, each defect's `missed_by` and its list of corrections are compared with the model. A correction from before types could be corrected has to show the type that its defect then had.
+- **Histories and corrections.** After the same work, each defect's `missed_by` is compared with the model. So is each defect's and each piece's list of corrections, which has to have each change once, with who made it. A correction from before types could be corrected has to show the type that its defect then had.
 - **An order's progress.** After the same work, the buyer's numbers and the factory's are compared with the model, and `ready` with the final inspections that passed. test/progress.py asks while inspectors work, to see that the numbers are from one moment, and while every report's turn is taken.
 - **That a report or a list of pieces ignores no part of its query.** src/queries.tests sends each parameter to each of those routes, spelled rightly and wrongly, with and without a value.
 - **What a buyer sees.** src/privacy.tests plays three scenes with and without a secret: what happened before finishing, a defect's cost and origin, and another buyer's order. A buyer's replies from every route have to be the same, byte for byte. A fourth looks for any number that's from a counter. The model also gives each buyer's whole list of final inspections. Nothing compares how long a reply takes.

@@ -192,6 +192,13 @@ pub Pieces is row_ids.Table {
 
 pub fn pieces(_: Inspector) -> sql.Writable<Pieces, sql.Everyone> { Pieces.rows() }
 
+pub type PieceCorrections {}
+PieceCorrections is tables.Shared { name = "piece_correction" }
+
+pub fn piece_corrections(_: Supervisor) -> sql.Writable<PieceCorrections, sql.Everyone> {
+  PieceCorrections.rows()
+}
+
 // ## Checks and their defects
 
 pub type Checks {}

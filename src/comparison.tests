@@ -169,7 +169,10 @@ test "ties go by model and then lot, byte for byte, and unchecked rows come last
     alter table piece alter model type text collate "en-x-icu",
       alter lot type text collate "en-x-icu"
     """
-  test_db.run(main.main, database.Migrations.steps, inserts: [in_english], () => {
+
+  // A column can't be altered once a rule reads it. The server runs the later steps as it starts.
+  before_the_labels_rule = database.Migrations.steps[..35]
+  test_db.run(main.main, before_the_labels_rule, inserts: [in_english], () => {
     for (model, lot) in [("A", "L9"), ("A", "L_1"), ("A", "L10"), ("A", "L-1"), ("B", "L-1")] {
       _ = add_piece("{model}.{lot}", model, lot)
       pass_at("{model}.{lot}", [:drying])

@@ -16,6 +16,7 @@ pub fn add_routes(edit router: http.Router<Credential>) {
   router.change("POST /pieces", add_piece)
   router.read("GET /pieces", list_pieces)
   router.change("PATCH /pieces/:serial", correct_piece)
+  router.query("GET /pieces/:serial/corrections", list_corrections)
 }
 
 pub data Piece is Row {
@@ -64,6 +65,7 @@ fn require_order(inspector: Inspector, edit tx: Tx, order_id: Int?) {
 
 data Labels is Json { model: Code, lot: Code, order_id: Int? }
 
+// This moves costs between lots and changes what a buyer sees, so it's kept with who did it.
 fn correct_piece(
   supervisor: Supervisor,
   edit tx: Tx,
@@ -76,8 +78,41 @@ fn correct_piece(
   require_order(inspector, edit tx, new.order_id)
 
   corrected = Piece { ..piece, model: new.model, lot: new.lot, order_id: new.order_id }
+  if corrected == piece { return piece }
+
   tx.save(access.pieces(inspector), piece, corrected)
+  tx.execute("""
+    insert into {access.piece_corrections(supervisor)}
+      (piece_id, old_model, new_model, old_lot, new_lot, old_order_id, new_order_id, supervisor_id)
+    values ({piece.id}, {piece.model}, {new.model}, {piece.lot}, {new.lot},
+      {piece.order_id}, {new.order_id}, {supervisor.id})
+    """)
   corrected
+}
+
+data Correction is Row {
+  id: Int,
+  old_model: Text,
+  new_model: Text,
+  old_lot: Text,
+  new_lot: Text,
+  old_order_id: Int?,
+  new_order_id: Int?,
+  supervisor_id: Int,
+  corrected_at: Moment,
+}
+
+Correction is Json { writes_null = true }
+
+fn list_corrections(
+  supervisor: Supervisor,
+  edit tx: Tx,
+  serial: Code,
+  paging: owned.Wanted<500>,
+) -> Page<Correction> {
+  piece = find(supervisor.as_inspector(), edit tx, serial)
+  saved = access.piece_corrections(supervisor).where("piece_id = {piece.id}")
+  tx.page<Correction>(saved, "id", paging.page())
 }
 
 // Picks the pieces for a list or a report. The days are those on which they were started, and both

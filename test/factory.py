@@ -50,9 +50,14 @@ def crowd_at_one_piece():
         checks = call("GET", "/pieces/SHARED")["checks"]
         path = f"/defects/{checks[0]['defects'][0]['id']}"
         list(staff.map(lambda cost: call("PATCH", path, {"repair_cost": cost}), range(1, 301)))
+        list(staff.map(lambda n: call("PATCH", "/pieces/SHARED", {"lot": f"S{n}"}), range(300)))
 
     assert_in_time_order(call("GET", f"{path}/corrections")["items"], "corrected_at")
     assert_in_time_order(checks, "checked_at")
+    moves = call("GET", "/pieces/SHARED/corrections")["items"]
+    assert_in_time_order(moves, "corrected_at")
+    lots = ["SHARED"] + [move["new_lot"] for move in moves]
+    assert [move["old_lot"] for move in moves] + [call("GET", "/pieces/SHARED")["lot"]] == lots
 
 
 def revoke_a_thief():
