@@ -1,0 +1,67 @@
+import json
+import keys
+import sql
+import server/db { Schema }
+import server/scenarios { Reply }
+import server/test_db
+import ./database
+import ./main
+import ./scenes { Person, add_person, admin, server_keys, with_server, with_token }
+
+with scenarios
+with Keys, keys.KeyChecks = server_keys()
+
+// Each kind of record that a caller names: where it's added and listed, and the name's field.
+table Named   | path: Str       | field: Str {
+  account     | "/accounts"     | "name"
+  defect_type | "/defect-types" | "name"
+  order       | "/orders"       | "reference"
+}
+
+fn add(named: Named, name: Str, buyer: Person) -> Reply {
+  body = match named {
+    :account => json.object().put("role", "inspector")
+    :defect_type => json.object().put("code", "CRACK")
+    :order => json.object().put("buyer_id", buyer.id)
+  }
+
+  admin().post(named.path, body.put(named.field, name).finish())
+}
+
+fn expect_refused(named: Named, name: Str, buyer: Person) {
+  listed = admin().get(named.path).body
+  refusal = add(named, name, buyer)
+  expect refusal.status() == 400 and refusal.text_at("field") == named.field
+  expect refusal.text_at("code") == add(named, "", buyer).text_at("code")
+  expect admin().get(named.path).body == listed
+}
+
+fn expect_kept(named: Named, name: Str, buyer: Person) {
+  expect add(named, name, buyer).status() == 201
+  listed = admin().get(named.path)
+  expect listed.text_at("items.{listed.int_at("items.size") - 1}.{named.field}") == name
+}
+
+test "a blank name or reference is refused, and any other keeps its spaces" {
+  with_server(() => {
+    ann = add_person("ann", :buyer)
+    expect_refused(:account, "   ", ann)
+    expect_refused(:defect_type, "\t\n", ann)
+    expect_refused(:order, " ", ann)
+    expect_kept(:order, " PO-1 ", ann)
+  })
+}
+
+test "blank names from before the upgrade still show, and such an account still signs in" {
+  inserts: List<Sql> = [
+    "insert into account (name, role, token_hash) values ('   ', 'buyer', sha256('blank'))",
+    "insert into defect_type (code, name) values ('CRACK', ' ')",
+    "insert into buyer_order (buyer_id, reference) values (2, '  ')",
+  ]
+  before_the_rule = database.Migrations.steps[..30]
+  test_db.run(main.main, before_the_rule, inserts: inserts, () => {
+    expect with_token("blank", "blank").get("/orders").text_at("items.0.reference") == "  "
+    expect admin().get("/accounts").text_at("items.1.name") == "   "
+    expect admin().get("/defect-types").text_at("items.0.name") == " "
+  })
+}
