@@ -65,3 +65,30 @@ test "blank names from before the upgrade still show, and such an account still 
     expect admin().get("/defect-types").text_at("items.0.name") == " "
   })
 }
+
+const blanks: List<Text> = [" ", "\t", "\n", "\r", "\u{c}", "\u{a0}", "\u{2028}", "\u{3000}"]
+const others: List<Text> = ["A", "0", ".", "ỗ", "🪑", "\u{200d}"]
+
+type Part = blank(u8) | other(u8)
+type Parts = List<Part> where it.size <= 6
+
+test "a name is taken exactly when it has more than spaces, tabs and line breaks" (parts: Parts) {
+  set_time_limit(3m)
+  name = parts
+    .map(part => match part {
+      :blank(pick) => blanks[Int(pick) % blanks.size]
+      :other(pick) => others[Int(pick) % others.size]
+    })
+    .join("")
+
+  with_server(() => {
+    ann = add_person("ann", :buyer)
+    for named in Named.all {
+      if parts.all(part => part is :blank(_)) {
+        expect_refused(named, name, ann)
+      } else {
+        expect_kept(named, name, ann)
+      }
+    }
+  })
+}
