@@ -47,6 +47,7 @@
 - A check for repair gets 409 if it would take its piece past 2,000 defects. The piece can still be passed or scrapped.
 - Costs are whole đồng, from 0 to a billion for each defect.
 - Serials, models, lots and defect types' codes have 1 to 64 of A-Z, 0-9, `-`, `_` and `.`, and begin with a letter or a digit. Names and references have 1 to 200 characters. A request's body has at most 64 KiB.
+- A new name or reference gets 400 if it has nothing but spaces, tabs and line breaks. Those are Unicode's white space, so a no-break space is one and a zero-width character isn't. Any other name is kept byte for byte, and a blank one that's already saved still shows.
 - An order's id is a random number of up to 15 digits, so that it doesn't count other buyers' orders. Orders are listed oldest first, by `added_at`. Those from before that field have the time of the upgrade, and keep the small ids that a counter gave them.
 - References are compared byte for byte, so `PO-1`, `po-1` and `PO-1 ` are three orders.
 - If a piece is moved to another order, its final inspections go with it, and it counts in that order's progress.

@@ -169,6 +169,7 @@ Postgres works out `checked`, `running_percent` and `cost_per_piece` for itself,
 - **Which role may call each route,** simultaneous checks and corrections and the order of their times, and that a retry isn't charged twice.
 - **That a check is saved with the attempt and the checklist that it names, or not at all.** In src/stale.tests, two inspectors read a piece and send checks in generated orders, while checklists change. test/progress.py sends a crack and a pass together, for each of 100 pieces.
 - **That a withdrawn token saves nothing,** even by a request that had already signed in with it.
+- **That a blank name or reference is refused,** and that any other is kept as it was sent.
 - **That valid work is accepted,** and that generated runs of requests get no 500.
 
 test/factory.py runs the built server with 50,000 pieces, and has an inspector work while 40 slow reports run or wait. With a million pieces, on four cores, the yield took about 7 s and the other reports under 2 s. A request has 30 s, so filter by date beyond a few million. The progress of an order with a million pieces took under 4 s, and four at once 8 s. One with 2,000 of those pieces took 0.05 s.

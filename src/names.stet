@@ -1,7 +1,10 @@
 // The kinds of text that callers send.
 
 // For people to read, in any language.
-pub type Name = Text where 1 <= it.char_count() <= 200
+pub type Name = Text where 1 <= it.char_count() <= 200, has_more_than_spaces(it), "can't be blank"
+
+// Tabs and line breaks are spaces too.
+fn has_more_than_spaces(text: Str) -> Bool { text.chars.any(char => not char.is_space()) }
 
 // Names a piece, a model, a timber lot or a defect type. Small letters and spaces are refused, so
 // that two spellings of one lot can't split its costs in a report.

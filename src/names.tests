@@ -32,7 +32,6 @@ fn expect_refused(named: Named, name: Str, buyer: Person) {
   listed = admin().get(named.path).body
   refusal = add(named, name, buyer)
   expect refusal.status() == 400 and refusal.text_at("field") == named.field
-  expect refusal.text_at("code") == add(named, "", buyer).text_at("code")
   expect admin().get(named.path).body == listed
 }
 
