@@ -174,4 +174,6 @@ Postgres works out `checked`, `running_percent` and `cost_per_piece` for itself,
 
 test/factory.py runs the built server with 50,000 pieces, and has an inspector work while 40 slow reports run or wait. With a million pieces, on four cores, the yield took about 7 s and the other reports under 2 s. A request has 30 s, so filter by date beyond a few million. The progress of an order with a million pieces took under 4 s, and four at once 8 s. One with 2,000 of those pieces took 0.05 s.
 
+test/corrections.py corrects defects' types under checklists of 8,000 types, and reads a page from 20,000 corrections of one defect, and of one piece.
+
 test/comparison.py checks the built comparison's pages against exact fractions, over 6,000 pieces or as many as PIECES says, and reads pages while pieces fail to see that each is from one moment. Every page counts all the pieces that the filters pick. With a million in 2,000 lots, a page by lot took 5 to 10 s. Split so finely that nearly every piece was its own row, it took 11 to 24 s, and four at once took up to 24 s. Those times were measured by hand, and don't include a wait for a turn.

@@ -3,7 +3,7 @@ import sql { Row }
 import ./line { Station }
 
 // A station passed the piece, working from this checklist.
-pub data Pass is Row { station: Station, checklist: List<Text> }
+pub data Pass is Row { station: Station, checklist: Set<Text> }
 
 // Returns the stations that passed the piece before the defect was caught, while its type was on
 // their checklist. By the time of a correction, `passes` may have later ones too.
@@ -14,9 +14,10 @@ pub fn covering(passes: [Pass], defect_type: Text, caught_at: Station) -> List<S
         and any pass in passes { pass.station == station and pass.checklist.has(defect_type) })
   }
 
-  passes
-    .filter(pass => pass.station.is_before(caught_at) and pass.checklist.has(defect_type))
-    .map(pass => pass.station)
+  Station.all.filter(station => {
+    station.is_before(caught_at)
+      and passes.any(pass => pass.station == station and pass.checklist.has(defect_type))
+  })
 }
 
 // `covered_by` is what `covering` returns for the defect's present type. It includes stations

@@ -1,8 +1,8 @@
 fn trail_of(defect_type: Text, origin: Station) -> Trail {
   passes = [
-    Pass { station: :drying, checklist: ["CRACK", "WARP"] },
-    Pass { station: :machining, checklist: ["BURR"] },
-    Pass { station: :assembly, checklist: ["BURR", "CRACK"] },
+    Pass { station: :drying, checklist: Set.of(["CRACK", "WARP"]) },
+    Pass { station: :machining, checklist: Set.of(["BURR"]) },
+    Pass { station: :assembly, checklist: Set.of(["BURR", "CRACK"]) },
   ]
   Trail { origin, caught_at: :finishing, covered_by: covering(passes, defect_type, :finishing) }
 }
@@ -20,6 +20,6 @@ test "a station isn't blamed for a defect that began after it" {
 }
 
 test "a pass that came after the defect was caught doesn't cover it" {
-  passes = Station.all.map(station => Pass { station, checklist: ["CRACK"] })
+  passes = Station.all.map(station => Pass { station, checklist: Set.of(["CRACK"]) })
   expect covering(passes, "CRACK", caught_at: :assembly) == [:drying, :machining]
 }
