@@ -9,7 +9,7 @@ import ./database
 import ./main
 import ./scenes {
   Person, all_items, add_order, expect_refusal, add_defect_type, add_person, add_piece, admin,
-  fault, inspect, pass_at, server_keys, set_checklist, with_server,
+  fault, inspect, pass_at, server_keys, set_checklist, with_server, check_body, with_new_key,
 }
 
 with scenarios
@@ -200,5 +200,66 @@ test "a correction from before the upgrade shows the type that its defect then h
 
     expect type_changes(1) == ["CRACK CRACK", "CRACK CRACK", "CRACK WARP", "WARP RUN"]
     expect type_changes(2) == ["RUN RUN"]
+  })
+}
+
+// ## Retries, refusals and empty corrections
+
+// Drying looks for cracks, and no station looks for warps.
+fn with_two_types(scene: fn()) {
+  with_server(() => {
+    for code in ["CRACK", "WARP"] { _ = add_defect_type(code) }
+    _ = set_checklist(:drying, ["CRACK"])
+    _ = add_piece("P1")
+    scene()
+  })
+}
+
+test "a retry of a check gets its first reply, though its defect has been corrected since" {
+  with_two_types(() => {
+    pass_at("P1", [:drying])
+    client = with_new_key(admin())
+    body = check_body(:machining, [fault("CRACK", :drying, 85_000)])
+    first = client.post("/pieces/P1/checks", body)
+    expect first.json_at("defects")
+      == `[{"id":1,"defect_type":"CRACK","origin":"drying","repair_cost":85000,"distance":1,"missed_by":["drying"]}]`
+
+    lan = add_person("lan", :supervisor).client
+    expect lan.patch("/defects/1", `{"defect_type":"WARP","repair_cost":1000}`).status() == 200
+    retry = client.post("/pieces/P1/checks", body)
+    expect retry.status() == 201 and retry.body == first.body
+
+    history = admin().get("/pieces/P1")
+    expect history.int_at("checks.size") == 2
+    expect history.json_at("checks.1.defects")
+      == `[{"id":1,"defect_type":"WARP","origin":"drying","repair_cost":1000,"distance":1,"missed_by":[]}]`
+  })
+}
+
+test "a check and a correction both refuse a late origin ahead of an unknown type" {
+  with_two_types(() => {
+    _ = inspect("P1", :drying, [fault("CRACK", :drying, 85_000)])
+    (unknown, late) = (fault("NOPE", :drying, 85_000), fault("CRACK", :finishing, 85_000))
+
+    // Machining is the wrong station too.
+    expect_refusal(inspect("P1", :machining, [unknown, late]), 400, "origin_too_late")
+    expect_refusal(inspect("P1", :machining, [unknown]), 400, "unknown_defect_type")
+
+    both = admin().patch("/defects/1", `{"defect_type":"NOPE","origin":"finishing"}`)
+    expect_refusal(both, 400, "origin_too_late")
+    malformed = admin().patch("/defects/1", `{"defect_type":"nope"}`)
+    expect malformed.status() == 400 and malformed.text_at("field") == "defect_type"
+  })
+}
+
+test "an empty correction is taken, and isn't listed" {
+  with_two_types(() => {
+    _ = inspect("P1", :drying, [fault("CRACK", :drying, 85_000)])
+    for path in ["/pieces/P1", "/defects/1"] {
+      expect admin().patch(path, `{}`).status() == 200
+      expect admin().get("{path}/corrections").body == `{"items":[]}`
+    }
+
+    expect admin().get("/defects/2/corrections").status() == 404
   })
 }

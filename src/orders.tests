@@ -6,8 +6,8 @@ import server/test_db
 import ./database
 import ./main
 import ./scenes {
-  Person, add_defect_type, add_person, add_piece, admin, fault, inspect, pass_at, server_keys,
-  with_server,
+  Person, add_defect_type, add_person, add_piece, admin, all_items, expect_refusal, fault, inspect,
+  pass_at, server_keys, with_server,
 }
 
 with scenarios
@@ -26,6 +26,19 @@ test "an order is for a buyer, who sees only their own" {
     listed = bo.client.get("/orders")
     expect listed.int_at("items.size") == 1 and listed.int_at("items.0.id") == bos.int_at("id")
     expect mai.client.get("/orders").int_at("items.size") == 2
+  })
+}
+
+test "references are compared byte for byte, and their length is counted in characters" {
+  with_server(() => {
+    ann = add_person("ann", :buyer)
+    references: List<Text> = ["PO-1", "po-1", "PO-1 ", "ỗ".repeat(200)]
+    for reference in references { expect scenes.add_order(ann, reference).status() == 201 }
+
+    expect_refusal(scenes.add_order(ann, "PO-1"), 409, "reference_taken")
+    too_long = scenes.add_order(ann, "ỗ".repeat(201))
+    expect too_long.status() == 400 and too_long.text_at("field") == "reference"
+    expect all_items("/orders?").map(item => json.parse(item).at("reference").text()) == references
   })
 }
 

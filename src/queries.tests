@@ -78,6 +78,20 @@ test "a well-formed query is answered, even if it matches nothing" {
   })
 }
 
+test "a parameter with no name is refused, and a stray `&` isn't a parameter" {
+  with_a_failed_piece(() => {
+    _ = add_piece("C", lot: "LC")
+    _ = inspect("C", :drying, [fault("CRACK", :drying, 85_000)])
+    for path in paths + ["/reports/comparison?by=lot&"] {
+      nameless = admin().get("{path}=L7")
+      expect nameless.status() == 400 and json.parse(nameless.body).root().get("field") is none
+
+      stray = admin().get("{path}&lot=LC&")
+      expect stray.status() == 200 and stray.body == admin().get("{path}lot=LC").body
+    }
+  })
+}
+
 test "a caller is turned away before their query is read" {
   with_server(() => {
     (ann, mai) = (add_person("ann", :buyer), add_person("mai", :inspector))

@@ -133,3 +133,37 @@ test "causes of the same cost are each on one page" {
     }
   })
 }
+
+test "causes of the same cost go by origin and then type, each from Z to A" {
+  with_server(() => {
+    for code in ["CRACK", "WARP"] { _ = add_defect_type(code) }
+    _ = add_piece("D", lot: "LD")
+    pass_at("D", Station.all[..3])
+    cracks = Station.all.map(origin => fault("CRACK", origin, 85_000))
+    _ = inspect("D", :finishing, cracks + [fault("WARP", :drying, 85_000)])
+
+    for query in ["lot=LD", "lot=LD&limit=1"] {
+      listed = causes(query).map(item => {
+        cause = json.parse(item)
+        "{cause.at("origin").text()} {cause.at("defect_type").text()}"
+      })
+
+      expect listed
+        == ["machining CRACK", "finishing CRACK", "drying WARP", "drying CRACK", "assembly CRACK"]
+    }
+  })
+}
+
+test "a defect that's listed again in a scrapping is charged again, and its piece fails once" {
+  with_server(() => {
+    _ = add_defect_type("CRACK")
+    _ = add_piece("C", lot: "LC")
+    for scrapped in [false, true] {
+      expect inspect("C", :drying, [fault("CRACK", :drying, 85_000)], scrapped).status() == 201
+    }
+
+    expect causes("lot=LC")
+      == [`{"origin":"drying","defect_type":"CRACK","cost":170000,"defects":2,"pieces":1}`]
+    expect admin().get("/reports/yield?lot=LC").int_at("failed") == 1
+  })
+}
