@@ -270,9 +270,7 @@ pub fn latest_checks(caller: SignedIn<Credential>, order_id: Int) -> sql.Rows<pr
       join {Pieces.rows()} on piece.order_id = buyer_order.id
       join {checks} on piece_check.piece_id = piece.id
       where buyer_order.id = {order_id}
-      order by piece.id,
-        array_position(array['drying', 'machining', 'assembly', 'finishing'], station) desc,
-        attempt desc) as latest
+      order by piece.id, {line.station_number} desc, attempt desc) as latest
     group by station, verdict
     """
 }

@@ -10,12 +10,12 @@ import server/http
 import server/owned
 import server/verbs { Verbs }
 import ./access { Credential, Inspector, Pieces, Supervisor }
+import ./check_sets { CheckSet }
 import ./figures { Charge, Figures }
-import ./line { Check, Station, Verdict }
+import ./line { Station, station_number }
 import ./pieces { Filter }
 import ./queries
 import ./reports
-import ./yields
 
 pub fn add_routes(edit router: http.Router<Credential>) {
   router.read("GET /reports/comparison", report_comparison)
@@ -61,7 +61,7 @@ fn report_comparison(
 
 // ## Reading the rows
 
-// `histories` and `pieces` run side by side, and so do the other three lists, which a row with no
+// `check_sets` and `pieces` run side by side, and so do the other three lists, which a row with no
 // defects doesn't have.
 data Tally is Row {
   zero: Int,
@@ -69,37 +69,15 @@ data Tally is Row {
   checked: Int,
   running_hundredths: Int?,
   minus_cost_per_piece: Int?,
-  histories: List<History>,
+  check_sets: List<CheckSet>,
   pieces: List<Size>,
   origins: List<Station>?,
   defects: List<Size>?,
   costs: List<Size>?,
 }
 
-// The kinds of check that a piece has had, with a bit for each verdict at each station. That's all
-// that its yield depends on, and unlike a list of its checks it's quick to group by.
-type History = Int where 0 <= it < 1 << 12
-
-const station_number: Sql = """
-  case station when 'drying' then 0 when 'machining' then 1 when 'assembly' then 2
-    when 'finishing' then 3 end
-  """
-
-const verdict_number: Sql =
-  "case verdict when 'passed' then 0 when 'rework' then 1 when 'scrapped' then 2 end"
-
-fn checks_in(history: History) -> List<Check> {
-  Station.all.flat_map(
-    station => Verdict.all
-      .filter(verdict => (history & (1 << (3 * Int(station) + Int(verdict)))) != 0)
-      .map(verdict => Check { station, verdict })
-  )
-}
-
 fn Tally.item(self) -> Item {
-  groups = List.filled_by(@histories.size, i => {
-    yields.Group { checks: checks_in(@histories[i]), pieces: @pieces[i] }
-  })
+  groups = List.filled_by(@pieces.size, i => check_sets.group(@check_sets[i], @pieces[i]))
 
   (origins, defects, costs) = (@origins else [], @defects else [], @costs else [])
   charges = List.filled_by(origins.size, i => {
@@ -151,17 +129,17 @@ fn tallies(inspector: Inspector, picked: sql.Rows<Pieces>, by: [Dimension]) -> s
           * coalesce(sum(pieces) filter (where reached >= 3), 1)
           * coalesce(sum(pieces) filter (where reached >= 4), 1))::bigint as running_hundredths,
       -(sum(cost)::bigint / sum(pieces) filter (where reached >= 1)) as minus_cost_per_piece,
-      coalesce(array_agg(history) filter (where origin is null), '\{}') as histories,
+      coalesce(array_agg(check_set) filter (where origin is null), '\{}') as check_sets,
       coalesce(array_agg(pieces) filter (where origin is null), '\{}') as pieces,
       array_agg(origin) filter (where origin is not null) as origins,
       array_agg(defects) filter (where origin is not null) as defects,
       array_agg(cost) filter (where origin is not null) as costs
     from (
-      select model, lot, week, history, reached, cleared, count(*)::int as pieces,
+      select model, lot, week, check_set, reached, cleared, count(*)::int as pieces,
         null as origin, 0 as defects, 0 as cost
       from (
         select model, lot, week,
-          coalesce(bit_or(1 << (3 * {station_number} + {verdict_number})), 0) as history,
+          {check_sets.aggregate} as check_set,
           coalesce(min({station_number}) filter (where verdict <> 'passed') + 1, count(verdict)::int)
             as reached,
           coalesce(min({station_number}) filter (where verdict <> 'passed'), count(verdict)::int)
@@ -169,7 +147,7 @@ fn tallies(inspector: Inspector, picked: sql.Rows<Pieces>, by: [Dimension]) -> s
         from {named} as named
         left join {access.checks(inspector)} on piece_check.piece_id = named.id
         group by named.id, model, lot, week) as each_piece
-      group by model, lot, week, history, reached, cleared
+      group by model, lot, week, check_set, reached, cleared
       union all
       select model, lot, week, 0, 0, 0, 0, origin, count(*), sum(repair_cost)::bigint
       from {access.defects(inspector)}

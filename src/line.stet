@@ -9,10 +9,20 @@ pub Station is Row
 
 pub fn Station.is_before(self, other: Station) -> Bool { Int(self) < Int(other) }
 
+// `Int(station)` in SQL, for a column named `station`.
+pub const station_number: Sql = """
+  case station when 'drying' then 0 when 'machining' then 1 when 'assembly' then 2
+    when 'finishing' then 3 end
+  """
+
 // After `rework`, the piece is repaired and the same station checks it again.
 pub type Verdict = passed | rework | scrapped
 pub Verdict is Json
 pub Verdict is Row
+
+// `Int(verdict)` in SQL, for a column named `verdict`.
+pub const verdict_number: Sql =
+  "case verdict when 'passed' then 0 when 'rework' then 1 when 'scrapped' then 2 end"
 
 pub data Check is Row { station: Station, verdict: Verdict }
 

@@ -10,8 +10,9 @@ import server/owned
 import server/slots
 import server/verbs { Verbs }
 import ./access { Credential, Supervisor }
+import ./check_sets { CheckSet }
 import ./escapes { Escapes }
-import ./line { Check, Station, Verdict }
+import ./line { Station }
 import ./pieces { Filter }
 import ./queries
 import ./yields { Yield }
@@ -29,29 +30,21 @@ pub fn in_turn<R>(report: marks.Snapshot<Tx, R>) -> R {
     else fail error.unavailable("Too many reports are running.", code: "reports_busy")
 }
 
-// The lists run side by side, with an item for each check. A piece with no checks has neither.
-data HistoryRow is Row { stations: List<Station>?, verdicts: List<Verdict>?, pieces: Size }
-
-fn HistoryRow.group(self) -> yields.Group {
-  (stations, verdicts) = (@stations else [], @verdicts else [])
-  checks = List.filled_by(stations.size, i => Check { station: stations[i], verdict: verdicts[i] })
-  yields.Group { checks, pieces: @pieces }
-}
+data PieceCount is Row { check_set: CheckSet, pieces: Size }
 
 fn report_yield(supervisor: Supervisor, request: http.Request, filter: Filter) -> Yield {
   inspector = supervisor.as_inspector()
   picked = pieces.matching(inspector, request, filter)
-  rows = in_turn(tx => tx.all<HistoryRow>("""
-    select stations, verdicts, count(*) as pieces
+  counts = in_turn(tx => tx.all<PieceCount>("""
+    select check_set, count(*) as pieces
     from (
-      select array_agg(station) filter (where station is not null) as stations,
-        array_agg(verdict) filter (where station is not null) as verdicts
+      select {check_sets.aggregate} as check_set
       from {picked}
       left join {access.checks(inspector)} on piece_check.piece_id = piece.id
-      group by piece.id) as history
-    group by stations, verdicts
+      group by piece.id) as each_piece
+    group by check_set
     """))
-  yields.of(rows.map(row => row.group()))
+  yields.of(counts.map(count => check_sets.group(count.check_set, count.pieces)))
 }
 
 fn report_escapes(supervisor: Supervisor, request: http.Request, filter: Filter) -> Escapes {
