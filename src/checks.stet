@@ -8,9 +8,9 @@ import server/http { Created }
 import server/row
 import server/row_ids { Id }
 import server/verbs { Verbs }
-import ./access { Checks, Credential, Defects, Inspector, Pieces }
-import ./blame { Pass, Trail }
+import ./access { Checks, Credential, Defects, Inspector }
 import ./checklists
+import ./defects { Defect, DefectDetails }
 import ./line { Check, Outcome, Station, Verdict }
 import ./names { Code }
 import ./pieces { Piece }
@@ -22,16 +22,11 @@ pub fn add_routes(edit router: http.Router<Credential>) {
   router.query("GET /pieces/:serial", show_history)
 }
 
-// In whole Vietnamese đồng.
-pub type RepairCost = Int where 0 <= it <= 1_000_000_000
-
-data NewDefect is Json { defect_type: Code, origin: Station, repair_cost: RepairCost }
-
 type Attempt = Int where it >= 1
 
 data NewCheck is Json {
   station: Station,
-  defects: List<NewDefect>,  // It has no default, or leaving it out would pass the piece.
+  defects: List<DefectDetails>,  // It has no default, or leaving it out would pass the piece.
   scrapped: Bool = false,
   attempt: Attempt?,
   checklist_id: Int?,  // the one that the inspector read
@@ -47,14 +42,6 @@ data StoredCheck is Json, Row {
   checked_at: Moment,
 }
 
-data DefectRow is Row {
-  check_id: Id<Checks>,
-  defect_type: Text,
-  origin: Station,
-  repair_cost: Int,
-  covered_by: List<Station>,
-}
-
 fn record_check(
   inspector: Inspector,
   edit tx: Tx,
@@ -67,8 +54,7 @@ fn record_check(
   )
   verdict = line.verdict_for(earlier, new.station, new.defects.size, new.scrapped)
     else fail error.bad_request("A scrapped piece needs a defect.", code: "no_defect")
-  for defect in new.defects { require_origin(defect.origin, new.station) }
-  checklists.require_known(inspector, edit tx, new.defects.map(defect => Text(defect.defect_type)))
+  defects.require_possible(inspector, edit tx, new.defects, new.station)
 
   require_turn(earlier, new.station)
   if verdict == :rework { require_room(inspector, edit tx, piece, new.defects.size) }
@@ -91,24 +77,8 @@ fn record_check(
     """))
   if new.defects.is_empty() { return Created(view_of(added, [])) }
 
-  passes = passes_of(inspector, edit tx, piece.id)
-  _ = tx.insert_all(
-    access.defects(inspector),
-    new.defects.map(defect => DefectRow {
-      check_id: added.id,
-      defect_type: defect.defect_type,
-      origin: defect.origin,
-      repair_cost: defect.repair_cost,
-      covered_by: blame.covering(passes, defect.defect_type, new.station),
-    }),
-  )
-  Created(view_of(added, defects_of(inspector, edit tx, piece)))
-}
-
-pub fn require_origin(origin: Station, caught_at: Station) {
-  if caught_at.is_before(origin) {
-    fail error.bad_request("A defect can't begin after it's caught.", code: "origin_too_late")
-  }
+  defects.add(inspector, edit tx, piece.id, added.id, new.station, new.defects)
+  Created(view_of(added, defects.of_piece(inspector, edit tx, piece.id)))
 }
 
 fn require_turn(earlier: [Check], station: Station) {
@@ -124,29 +94,12 @@ fn require_turn(earlier: [Check], station: Station) {
 const max_defects = 2000
 
 fn require_room(inspector: Inspector, edit tx: Tx, piece: Piece, added: Size) {
-  if defects_of(inspector, edit tx, piece).size + added > max_defects {
+  if defects.of_piece(inspector, edit tx, piece.id).size + added > max_defects {
     fail error.conflict("The piece has too many defects to be repaired.", code: "too_many_defects")
   }
 }
 
-pub fn passes_of(inspector: Inspector, edit tx: Tx, piece_id: Id<Pieces>) -> List<Pass> {
-  tx.all<Pass>("""
-    select piece_check.station, checklist.defect_types as checklist
-    from {access.checks(inspector)}
-    join {access.checklists(inspector)} on checklist.id = piece_check.checklist_id
-    where piece_id = {piece_id} and verdict = 'passed'
-    """)
-}
-
 // ## A piece's history
-
-data Defect is Row {
-  id: Id<Defects>,
-  check_id: Id<Checks>,
-  defect_type: Text,
-  repair_cost: Int,
-  trail: Trail,
-}
 
 data DefectView is Json {
   id: Id<Defects>,
@@ -157,31 +110,22 @@ data DefectView is Json {
   missed_by: List<Station>,
 }
 
-fn Defect.view(self) -> DefectView {
+fn DefectView.of(defect: Defect) -> DefectView {
   DefectView {
-    id: @id,
-    defect_type: @defect_type,
-    origin: @trail.origin,
-    repair_cost: @repair_cost,
-    distance: @trail.distance(),
-    missed_by: @trail.missed_by(),
+    id: defect.id,
+    defect_type: defect.defect_type,
+    origin: defect.trail.origin,
+    repair_cost: defect.repair_cost,
+    distance: defect.trail.distance(),
+    missed_by: defect.trail.missed_by(),
   }
-}
-
-fn defects_of(inspector: Inspector, edit tx: Tx, piece: Piece) -> List<Defect> {
-  tx.all<Defect>("""
-    select defect.*, piece_check.station as caught_at
-    from {access.defects(inspector)}
-    join {access.checks(inspector)} on piece_check.id = defect.check_id
-    where piece_id = {piece.id} order by defect.id
-    """)
 }
 
 data CheckView is Json { check: format.Flat<StoredCheck>, defects: List<DefectView> }
 
-fn view_of(check: StoredCheck, defects: [Defect]) -> CheckView {
-  own = defects.filter(defect => defect.check_id == check.id)
-  CheckView { check: format.Flat(check), defects: own.map(defect => defect.view()) }
+fn view_of(check: StoredCheck, piece_defects: [Defect]) -> CheckView {
+  own = piece_defects.filter(defect => defect.check_id == check.id)
+  CheckView { check: format.Flat(check), defects: own.map(defect => DefectView.of(defect)) }
 }
 
 data History {
@@ -195,7 +139,7 @@ History is Json { writes_null = true }
 
 fn show_history(inspector: Inspector, edit tx: Tx, serial: Code) -> History {
   piece = pieces.find(inspector, edit tx, serial)
-  defects = defects_of(inspector, edit tx, piece)
+  piece_defects = defects.of_piece(inspector, edit tx, piece.id)
   stored = tx.all<StoredCheck>(
     "select * from {access.checks(inspector)} where piece_id = {piece.id} order by id"
   )
@@ -204,6 +148,6 @@ fn show_history(inspector: Inspector, edit tx: Tx, serial: Code) -> History {
     piece: format.Flat(piece),
     outcome: line.outcome(checks),
     next_station: line.next_station(checks),
-    checks: stored.map(check => view_of(check, defects)),
+    checks: stored.map(check => view_of(check, piece_defects)),
   }
 }
