@@ -15,6 +15,7 @@ import ./corrections
 import ./reports
 import ./comparison
 import ./checks
+import ./history
 import ./pieces
 import ./orders
 import ./checklists
@@ -30,6 +31,7 @@ fn add_routes(edit router: http.Router<Credential>) {
   orders.add_routes(edit router)
   pieces.add_routes(edit router)
   checks.add_routes(edit router)
+  history.add_routes(edit router)
   reports.add_routes(edit router)
   comparison.add_routes(edit router)
   corrections.add_routes(edit router)
