@@ -317,6 +317,7 @@ test "a check's other faults are refused ahead of a wrong attempt or checklist" 
       ("origin_too_late", :machining, [fault("CRACK", :assembly, 5)], false),
       ("unknown_defect_type", :machining, [fault("MOLD", :drying, 5)], false),
       ("wrong_station", :assembly, [], false),
+      ("wrong_station", :assembly, [crack], false),
       ("too_many_defects", :machining, [crack], false),
     ]
     for (code, station, defects, scrapped) in faulty {
