@@ -225,10 +225,12 @@ pub Defects is row_ids.Table {
 
 pub fn defects(_: Inspector) -> sql.Writable<Defects, sql.Everyone> { Defects.rows() }
 
-pub type Corrections {}
-Corrections is tables.Shared { name = "correction" }
+pub type DefectCorrections {}
+DefectCorrections is tables.Shared { name = "correction" }
 
-pub fn corrections(_: Supervisor) -> sql.Writable<Corrections, sql.Everyone> { Corrections.rows() }
+pub fn defect_corrections(_: Supervisor) -> sql.Writable<DefectCorrections, sql.Everyone> {
+  DefectCorrections.rows()
+}
 
 // ## What a buyer sees of the checks
 

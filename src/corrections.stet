@@ -1,5 +1,6 @@
-// A defect's true type, origin and cost may only be known later, so a supervisor can correct them.
-// That moves charges and blame between stations, so each correction is kept with who made it.
+// A supervisor can correct a piece's model, lot and order, and a defect's type, origin and cost.
+// That moves costs and blame, and changes what a buyer sees, so each correction is kept with who
+// made it.
 import json { Json }
 import sql { Row }
 import server/db { Page, Tx }
@@ -9,11 +10,70 @@ import server/verbs { Verbs }
 import ./access { Credential, Supervisor }
 import ./defects { DefectDetails }
 import ./line { Station }
+import ./names { Code }
+import ./pieces { Piece }
 
 pub fn add_routes(edit router: http.Router<Credential>) {
+  router.change("PATCH /pieces/:serial", correct_piece)
+  router.query("GET /pieces/:serial/corrections", list_piece_corrections)
   router.change("PATCH /defects/:id", correct_defect)
-  router.query("GET /defects/:id/corrections", list_corrections)
+  router.query("GET /defects/:id/corrections", list_defect_corrections)
 }
+
+// ## A piece's corrections
+
+data Labels is Json { model: Code, lot: Code, order_id: Int? }
+
+fn correct_piece(
+  supervisor: Supervisor,
+  edit tx: Tx,
+  serial: Code,
+  patch: http.Patch<Labels>,
+) -> Piece {
+  inspector = supervisor.as_inspector()
+  piece = pieces.lock(inspector, edit tx, serial)
+  new = patch.applied_to(Labels { model: piece.model, lot: piece.lot, order_id: piece.order_id })
+  pieces.require_order(inspector, edit tx, new.order_id)
+
+  corrected = Piece { ..piece, model: new.model, lot: new.lot, order_id: new.order_id }
+  if corrected == piece { return piece }
+
+  tx.save(access.pieces(inspector), piece, corrected)
+  tx.execute("""
+    insert into {access.piece_corrections(supervisor)}
+      (piece_id, old_model, new_model, old_lot, new_lot, old_order_id, new_order_id, supervisor_id)
+    values ({piece.id}, {piece.model}, {new.model}, {piece.lot}, {new.lot},
+      {piece.order_id}, {new.order_id}, {supervisor.id})
+    """)
+  corrected
+}
+
+data PieceCorrection is Row {
+  id: Int,
+  old_model: Text,
+  new_model: Text,
+  old_lot: Text,
+  new_lot: Text,
+  old_order_id: Int?,
+  new_order_id: Int?,
+  supervisor_id: Int,
+  corrected_at: Moment,
+}
+
+PieceCorrection is Json { writes_null = true }
+
+fn list_piece_corrections(
+  supervisor: Supervisor,
+  edit tx: Tx,
+  serial: Code,
+  paging: owned.Wanted<500>,
+) -> Page<PieceCorrection> {
+  piece = pieces.find(supervisor.as_inspector(), edit tx, serial)
+  saved = access.piece_corrections(supervisor).where("piece_id = {piece.id}")
+  tx.page<PieceCorrection>(saved, "id", paging.page())
+}
+
+// ## A defect's corrections
 
 fn correct_defect(
   supervisor: Supervisor,
@@ -30,7 +90,7 @@ fn correct_defect(
 
   defects.change(supervisor, edit tx, defect, new)
   tx.execute("""
-    insert into {access.corrections(supervisor)} (defect_id, old_defect_type, new_defect_type,
+    insert into {access.defect_corrections(supervisor)} (defect_id, old_defect_type, new_defect_type,
       old_origin, new_origin, old_cost, new_cost, supervisor_id)
     values ({id}, {was.defect_type}, {new.defect_type},
       {was.origin}, {new.origin}, {was.repair_cost}, {new.repair_cost}, {supervisor.id})
@@ -38,7 +98,7 @@ fn correct_defect(
   new
 }
 
-data Correction is Json, Row {
+data DefectCorrection is Json, Row {
   id: Int,
   old_defect_type: Text,
   new_defect_type: Text,
@@ -50,18 +110,18 @@ data Correction is Json, Row {
   corrected_at: Moment,
 }
 
-fn list_corrections(
+fn list_defect_corrections(
   supervisor: Supervisor,
   edit tx: Tx,
   id: Int,
   paging: owned.Wanted<500>,
-) -> Page<Correction> {
+) -> Page<DefectCorrection> {
   present_type = defects.find(supervisor.as_inspector(), edit tx, id).details.defect_type
-  saved = access.corrections(supervisor).where("defect_id = {id}")
+  saved = access.defect_corrections(supervisor).where("defect_id = {id}")
 
   // An earlier build saved no types, and changed none. So the defect then had the type from which
   // the next correction that has types began, or else the one that it has now.
-  listed: sql.Rows<Correction> = """
+  listed: sql.Rows<DefectCorrection> = """
     select correction.id, old_origin, new_origin, old_cost, new_cost, supervisor_id, corrected_at,
       coalesce(old_defect_type, next.defect_type, {present_type}) as old_defect_type,
       coalesce(new_defect_type, next.defect_type, {present_type}) as new_defect_type
@@ -71,5 +131,5 @@ fn list_corrections(
       where later.id > correction.id and later.old_defect_type is not null
       order by later.id limit 1) as next on true
     """
-  tx.page<Correction>(listed, "id", paging.page())
+  tx.page<DefectCorrection>(listed, "id", paging.page())
 }

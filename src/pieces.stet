@@ -8,15 +8,13 @@ import server/http { Created }
 import server/owned
 import server/row_ids { Id }
 import server/verbs { Verbs }
-import ./access { Credential, Inspector, Pieces, Supervisor }
+import ./access { Credential, Inspector, Pieces }
 import ./names { Code }
 import ./queries
 
 pub fn add_routes(edit router: http.Router<Credential>) {
   router.change("POST /pieces", add_piece)
   router.read("GET /pieces", list_pieces)
-  router.change("PATCH /pieces/:serial", correct_piece)
-  router.query("GET /pieces/:serial/corrections", list_corrections)
 }
 
 pub data Piece is Row {
@@ -56,63 +54,12 @@ fn add_piece(inspector: Inspector, edit tx: Tx, new: NewPiece) -> Created<Piece>
   Created(added)
 }
 
-fn require_order(inspector: Inspector, edit tx: Tx, order_id: Int?) {
+// Fails with 400 if it names an order that doesn't exist.
+pub fn require_order(inspector: Inspector, edit tx: Tx, order_id: Int?) {
   id = order_id else return
   if tx.one<Int>("select id from {access.orders(inspector)} where id = {id}") is none {
     fail error.bad_request("That order doesn't exist.", code: "unknown_order")
   }
-}
-
-data Labels is Json { model: Code, lot: Code, order_id: Int? }
-
-// This moves costs between lots and changes what a buyer sees, so it's kept with who did it.
-fn correct_piece(
-  supervisor: Supervisor,
-  edit tx: Tx,
-  serial: Code,
-  patch: http.Patch<Labels>,
-) -> Piece {
-  inspector = supervisor.as_inspector()
-  piece = lock(inspector, edit tx, serial)
-  new = patch.applied_to(Labels { model: piece.model, lot: piece.lot, order_id: piece.order_id })
-  require_order(inspector, edit tx, new.order_id)
-
-  corrected = Piece { ..piece, model: new.model, lot: new.lot, order_id: new.order_id }
-  if corrected == piece { return piece }
-
-  tx.save(access.pieces(inspector), piece, corrected)
-  tx.execute("""
-    insert into {access.piece_corrections(supervisor)}
-      (piece_id, old_model, new_model, old_lot, new_lot, old_order_id, new_order_id, supervisor_id)
-    values ({piece.id}, {piece.model}, {new.model}, {piece.lot}, {new.lot},
-      {piece.order_id}, {new.order_id}, {supervisor.id})
-    """)
-  corrected
-}
-
-data Correction is Row {
-  id: Int,
-  old_model: Text,
-  new_model: Text,
-  old_lot: Text,
-  new_lot: Text,
-  old_order_id: Int?,
-  new_order_id: Int?,
-  supervisor_id: Int,
-  corrected_at: Moment,
-}
-
-Correction is Json { writes_null = true }
-
-fn list_corrections(
-  supervisor: Supervisor,
-  edit tx: Tx,
-  serial: Code,
-  paging: owned.Wanted<500>,
-) -> Page<Correction> {
-  piece = find(supervisor.as_inspector(), edit tx, serial)
-  saved = access.piece_corrections(supervisor).where("piece_id = {piece.id}")
-  tx.page<Correction>(saved, "id", paging.page())
 }
 
 // Picks the pieces for a list or a report. The days are those on which they were started, and both

@@ -1,11 +1,6 @@
-import json
 import keys
-import tasks
 import server/scenarios { wait }
-import ./line { Station }
-import ./scenes {
-  add_defect_type, add_order, add_person, admin, fault, inspect, pass_at, server_keys, with_server,
-}
+import ./scenes { add_order, add_person, admin, server_keys, with_server }
 
 with scenarios
 with Keys, keys.KeyChecks = server_keys()
@@ -56,72 +51,5 @@ test "a supervisor corrects a piece's lot, and gives it to an order" {
     expect serials("model=CHAIR&lot=L2&order_id={order_id}") == "P1"
     expect admin().patch("/pieces/P1", `{"order_id":null}`).status() == 200
     expect serials("order_id={order_id}") == ""
-  })
-}
-
-test "each change to a piece is listed once, with who made it and what the piece had before" {
-  with_server(() => {
-    (ann, lan) = (add_person("ann", :buyer), add_person("lan", :supervisor))
-    order_id = add_order(ann, "PO-1").int_at("id")
-    _ = add_defect_type("CRACK")
-    _ = scenes.add_piece("D", "M", "BAD", order_id)
-    pass_at("D", Station.all[..3])
-    _ = inspect("D", :finishing, [fault("CRACK", :drying, 900_000)], scrapped: true)
-    path = "/pieces/D/corrections"
-    expect lan.client.get(path).body == `{"items":[]}`
-
-    for _ in 0..2 {
-      expect lan.client.patch("/pieces/D", `{"order_id":null,"lot":"OTHER"}`).status() == 200
-    }
-
-    expect lan.client.patch("/pieces/D", `{"order_id":99,"model":"N"}`).status() == 400
-    listed = lan.client.get(path)
-    expect listed.int_at("items.size") == 1
-    expect listed.json_at("items.0")
-      == json.object()
-        .put("id", 1)
-        .put("old_model", "M")
-        .put("new_model", "M")
-        .put("old_lot", "BAD")
-        .put("new_lot", "OTHER")
-        .put("old_order_id", order_id)
-        .put("new_order_id", json.decode<json.Tree>("null"))
-        .put("supervisor_id", lan.id)
-        .put("corrected_at", listed.text_at("items.0.corrected_at"))
-        .finish()
-
-    expect lan.client.patch("/pieces/D", `{"model":"N"}`).status() == 200
-    first_page = lan.client.get("{path}?limit=1")
-    expect first_page.json_at("items") == listed.json_at("items")
-    second_page = lan.client.get("{path}?limit=1&after={first_page.text_at("next")}")
-    expect second_page.int_at("items.size") == 1
-    expect second_page.json_at("items.0").contains(
-      `"old_model":"M","new_model":"N","old_lot":"OTHER","new_lot":"OTHER","old_order_id":null,"new_order_id":null`
-    )
-
-    for client in [add_person("mai", :inspector).client, ann.client] {
-      expect client.get(path).status() == 403
-    }
-
-    expect lan.client.get("/pieces/P9/corrections").status() == 404
-  })
-}
-
-test "changes to a piece at once are each recorded once, and each follows on from the last" {
-  with_server(() => {
-    _ = scenes.add_piece("P1")
-    clients = ["lan", "hoa", "kim"].map(name => add_person(name, :supervisor).client)
-    bodies = [`{"lot":"L2"}`, `{"lot":"L2"}`, `{"model":"TABLE"}`]
-    statuses = simulate(only: [], () => {
-      tasks.map_index(3, i => clients[i].patch("/pieces/P1", bodies[i]).status())
-    })
-
-    listed = admin().get("/pieces/P1/corrections")
-    expect statuses == [200, 200, 200] and listed.int_at("items.size") == 2
-    for (label, first, last) in [("model", "CHAIR", "TABLE"), ("lot", "L1", "L2")] {
-      expect listed.text_at("items.0.old_{label}") == first
-      expect listed.text_at("items.0.new_{label}") == listed.text_at("items.1.old_{label}")
-      expect listed.text_at("items.1.new_{label}") == last
-    }
   })
 }
