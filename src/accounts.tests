@@ -1,6 +1,5 @@
 import keys
 import tasks
-import server/db { Schema }
 import server/scenarios { TestClient, anonymous }
 import server/test_db
 import ./database
@@ -66,8 +65,7 @@ test "an upgrade ends a second token that ADMIN_TOKEN's account was given, and n
     "update account set token_hash = sha256('second')",
     "insert into account (name, role, token_hash) values ('kim', 'admin', sha256('kim'))",
   ]
-  before_the_rule = database.Migrations.steps[..25]
-  test_db.run(main.main, before_the_rule, inserts: inserts, () => {
+  test_db.run(main.main, database.before_admin_token_rule, inserts: inserts, () => {
     expect with_token("second", "second").get("/accounts").status() == 401
     expect with_token("kim", "kim").get("/accounts").status() == 200
   })

@@ -1,7 +1,6 @@
 // Lots, models and weeks are compared while their pieces are still on the line.
 import json
 import keys
-import server/db { Schema }
 import server/scenarios { move_clock }
 import server/test_db
 import ./database
@@ -171,8 +170,7 @@ test "ties go by model and then lot, byte for byte, and unchecked rows come last
     """
 
   // A column can't be altered once a rule reads it. The server runs the later steps as it starts.
-  before_the_labels_rule = database.Migrations.steps[..35]
-  test_db.run(main.main, before_the_labels_rule, inserts: [in_english], () => {
+  test_db.run(main.main, database.before_piece_corrections, inserts: [in_english], () => {
     for (model, lot) in [("A", "L9"), ("A", "L_1"), ("A", "L10"), ("A", "L-1"), ("B", "L-1")] {
       _ = add_piece("{model}.{lot}", model, lot)
       pass_at("{model}.{lot}", [:drying])

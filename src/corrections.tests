@@ -2,7 +2,6 @@ import json
 import keys
 import sql
 import tasks
-import server/db { Schema }
 import server/scenarios { Reply }
 import server/test_db
 import ./database
@@ -262,8 +261,7 @@ test "a correction from before the upgrade shows the type that its defect then h
         (1, 'drying', 'drying', 6, 7, 1)
       """,
   ]
-  before_type_corrections = database.Migrations.steps[..30]
-  test_db.run(main.main, before_type_corrections, inserts: inserts, () => {
+  test_db.run(main.main, database.before_type_corrections, inserts: inserts, () => {
     expect type_changes(1) == ["CRACK CRACK", "CRACK CRACK"]
     for body in [`{"defect_type":"WARP"}`, `{"defect_type":"RUN"}`] {
       expect admin().patch("/defects/1", body).status() == 200

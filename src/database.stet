@@ -5,50 +5,62 @@ import server/db_rules
 import server/idempotency_sql
 import ./database_rules as rules
 
+// ## The steps, in order
+//
+// Each `before_` list makes an older database, from which a test upgrades.
+
+pub const before_order_times: List<db.Step> = [
+  // Another app has another id, so neither starts on the other's database. Only change it if you
+  // copy this project to begin a new app.
+  db.app_id("6325d26bedc19d17"),
+  idempotency_sql.create_table,
+  create_account,
+  create_defect_type,
+  create_checklist,
+  rules.checklist_is_final,
+  create_buyer_order,
+  create_piece,
+  create_piece_check,
+  create_defect,
+  rules.check_is_final,
+  rules.check_is_kept,
+  rules.defect_is_kept,
+  dropped_passed_means_no_defect,
+  rules.defect_begins_before_it_is_caught,
+  rules.leave_each_station_once,
+  create_correction,
+  rules.check_skips_no_station,
+  rules.recheck_follows_rework,
+  rules.blame_follows_checklists,
+  dropped_defect_stays_as_found,
+  rules.charge_follows_correction,
+  rules.correction_is_final,
+  rules.correction_is_kept,
+]
+
+pub const before_admin_token_rule = before_order_times + [add_order_time]
+
+pub const before_bare_scrapping = before_admin_token_rule
+  + [rules.first_account_stores_no_token, time_check_when_saved, time_correction_when_saved]
+
+pub const before_type_corrections = before_bare_scrapping
+  + [rules.verdict_agrees_with_defects, db_rules.drop("passed_means_no_defect")]
+
+pub const before_piece_corrections = before_type_corrections + [
+  add_correction_types,
+  rules.defect_keeps_its_check,
+  rules.type_follows_correction,
+  rules.blame_follows_present_type,
+  db_rules.drop("defect_stays_as_found"),
+]
+
 pub type Migrations {}
 
 // At startup the server runs any of these that it hasn't run before. To change a table, add a step
-// at the end, and never edit one that has run. For a rule that spans rows, such as a total, add a
-// step from server/db_rules (`stet doc SQL-RULES.checked`).
+// at the end of this last list, and never edit one that has run. For a rule that spans rows, such
+// as a total, add a step from server/db_rules (`stet doc SQL-RULES.checked`).
 pub Migrations is db.Schema {
-  steps = [
-    // Another app has another id, so neither starts on the other's database. Only change it if you
-    // copy this project to begin a new app.
-    db.app_id("6325d26bedc19d17"),
-    idempotency_sql.create_table,
-    create_account,
-    create_defect_type,
-    create_checklist,
-    rules.checklist_is_final,
-    create_buyer_order,
-    create_piece,
-    create_piece_check,
-    create_defect,
-    rules.check_is_final,
-    rules.check_is_kept,
-    rules.defect_is_kept,
-    dropped_passed_means_no_defect,
-    rules.defect_begins_before_it_is_caught,
-    rules.leave_each_station_once,
-    create_correction,
-    rules.check_skips_no_station,
-    rules.recheck_follows_rework,
-    rules.blame_follows_checklists,
-    dropped_defect_stays_as_found,
-    rules.charge_follows_correction,
-    rules.correction_is_final,
-    rules.correction_is_kept,
-    add_order_time,
-    rules.first_account_stores_no_token,
-    time_check_when_saved,
-    time_correction_when_saved,
-    rules.verdict_agrees_with_defects,
-    db_rules.drop("passed_means_no_defect"),
-    add_correction_types,
-    rules.defect_keeps_its_check,
-    rules.type_follows_correction,
-    rules.blame_follows_present_type,
-    db_rules.drop("defect_stays_as_found"),
+  steps = before_piece_corrections + [
     create_piece_correction,
     rules.piece_correction_is_final,
     rules.piece_correction_is_kept,

@@ -165,7 +165,6 @@ test "checks from before the upgrade stay as they are, and a waiting piece can b
       select id, 'CRACK', 'drying', 5, array[]::text[] from added
       """,
   ]
-  before_bare_scrapping = Migrations.steps[..28]
   test_db.run(main.main, before_bare_scrapping, inserts: inserts, () => {
     expect inspect("P2", :drying, scrapped: true).status() == 201
     expect admin().get("/pieces/P1").int_at("checks.1.defects.size") == 1

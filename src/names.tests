@@ -1,7 +1,6 @@
 import json
 import keys
 import sql
-import server/db { Schema }
 import server/scenarios { Reply }
 import server/test_db
 import ./database
@@ -57,8 +56,9 @@ test "blank names from before the upgrade still show, and such an account still 
     "insert into defect_type (code, name) values ('CRACK', ' ')",
     "insert into buyer_order (buyer_id, reference) values (2, '  ')",
   ]
-  before_the_rule = database.Migrations.steps[..30]
-  test_db.run(main.main, before_the_rule, inserts: inserts, () => {
+
+  // The release that began to refuse blank names is the one that added type corrections.
+  test_db.run(main.main, database.before_type_corrections, inserts: inserts, () => {
     expect with_token("blank", "blank").get("/orders").text_at("items.0.reference") == "  "
     expect admin().get("/accounts").text_at("items.1.name") == "   "
     expect admin().get("/defect-types").text_at("items.0.name") == " "

@@ -1,6 +1,5 @@
 import json
 import keys
-import server/db { Schema }
 import server/scenarios
 import server/test_db
 import ./database
@@ -57,8 +56,7 @@ test "orders are listed oldest first, including those that a counter numbered" {
     "insert into account (name, role) values ('ann', 'buyer')",
     "insert into buyer_order (buyer_id, reference) values (2, 'Z'), (2, 'Y')",
   ]
-  before_order_times = database.Migrations.steps[..24]
-  test_db.run(main.main, before_order_times, inserts: inserts, () => {
+  test_db.run(main.main, database.before_order_times, inserts: inserts, () => {
     ann = Person { id: 2, client: admin() }
     for reference in ["X", "W", "V", "U"] { _ = scenes.add_order(ann, reference) }
 
