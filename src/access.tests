@@ -7,8 +7,8 @@ import server/scenarios { anonymous, wait }
 import server/test_db
 import ./line { Station }
 import ./scenes {
-  add_defect_type, add_order, add_person, add_piece, admin, check_body, fault, inspect, pass_at,
-  server_keys, set_checklist, with_new_key, with_server,
+  add_defect_type, add_order, add_person, add_piece, admin, check_body, crack, fault, inspect,
+  pass_at, server_keys, set_checklist, with_new_key, with_piece, with_server,
 }
 
 with scenarios
@@ -56,7 +56,7 @@ test "each route turns away the roles below its own" {
 test "no write is saved after its token has been revoked or replaced" {
   writes: List<(Text, Text, Text)> = [
     ("POST", "/pieces", `{"serial":"P2","model":"CHAIR","lot":"L1"}`),
-    ("POST", "/pieces/P1/checks", check_body(:drying, [fault("CRACK", :drying, 5)])),
+    ("POST", "/pieces/P1/checks", check_body(:drying, [crack()])),
     ("POST", "/defect-types", `{"code":"WARP","name":"Cong vênh"}`),
     ("PUT", "/checklists/drying", `{"defect_types":["CRACK"]}`),
     ("POST", "/orders", `{"buyer_id":2,"reference":"PO-1"}`),
@@ -67,11 +67,9 @@ test "no write is saved after its token has been revoked or replaced" {
     ("DELETE", "/accounts/2/token", `{}`),
   ]
   withdrawal = each("DELETE", "POST")
-  with_server(() => {
+  with_piece(() => {
     _ = add_person("ann", :buyer)
-    _ = add_defect_type("CRACK")
-    _ = add_piece("P1")
-    _ = inspect("P1", :drying, [fault("CRACK", :drying, 5)])
+    _ = inspect("P1", :drying, [crack()])
     for (method, path, body) in writes {
       // The request is signed in by its headers, and its token is withdrawn before its body ends.
       kim = add_person("kim", :admin)

@@ -4,20 +4,12 @@ import server/scenarios { Reply, move_clock }
 import server/test_db
 import ./scenes {
   Fault, add_defect_type, add_order, add_person, add_piece, admin, check_body, checklist_id_of,
-  expect_refusal, fault, inspect, pass_at, server_keys, set_checklist, with_new_key, with_server,
-  with_token,
+  crack, expect_refusal, fault, inspect, pass_at, server_keys, set_checklist, with_new_key,
+  with_piece, with_server, with_token,
 }
 
 with scenarios
 with Keys, keys.KeyChecks = server_keys()
-
-fn with_piece(scene: fn()) {
-  with_server(() => {
-    _ = add_defect_type("CRACK")
-    _ = add_piece("P1")
-    scene()
-  })
-}
 
 test "a piece goes through the stations in order, and is checked again after a repair" {
   with_piece(() => {
@@ -26,7 +18,7 @@ test "a piece goes through the stations in order, and is checked again after a r
     expect inspect("P1", :drying).text_at("code") == "wrong_station"
     expect admin().get("/pieces/P1").text_at("outcome") == "pending"
 
-    expect inspect("P1", :machining, [fault("CRACK", :drying, 5)]).text_at("verdict") == "rework"
+    expect inspect("P1", :machining, [crack()]).text_at("verdict") == "rework"
     expect inspect("P1", :assembly).text_at("code") == "wrong_station"
     expect inspect("P1", :machining).int_at("attempt") == 2
     pass_at("P1", [:assembly, :finishing])
@@ -42,8 +34,7 @@ test "a piece goes through the stations in order, and is checked again after a r
 test "a scrapped piece is checked no more" {
   with_piece(() => {
     expect inspect("P1", :drying, scrapped: true).text_at("code") == "no_defect"
-    expect inspect("P1", :drying, [fault("CRACK", :drying, 5)], true).text_at("verdict")
-      == "scrapped"
+    expect inspect("P1", :drying, [crack()], true).text_at("verdict") == "scrapped"
     expect inspect("P1", :drying).text_at("code") == "off_the_line"
   })
 }
@@ -54,7 +45,7 @@ test "a piece that couldn't be repaired is scrapped, and its crack counts once" 
     _ = set_checklist(:drying, ["CRACK"])
     _ = add_piece("A", lot: "L7")
     pass_at("A", [:drying])
-    crack_id = inspect("A", :machining, [fault("CRACK", :drying, 85_000)]).int_at("defects.0.id")
+    crack_id = inspect("A", :machining, [crack(85_000)]).int_at("defects.0.id")
 
     (client, body) = (with_new_key(admin()), check_body(:machining, [], scrapped: true))
     scrapping = client.post("/pieces/A/checks", body)
@@ -90,14 +81,13 @@ fn expect_one_crack(cost: Int) {
 
 test "any other scrapping with no defect is refused, and saves nothing" {
   with_piece(() => {
-    crack = fault("CRACK", :drying, 5)
     expect_no_defect(:drying)
 
-    _ = inspect("P1", :drying, [crack])
+    _ = inspect("P1", :drying, [crack()])
     pass_at("P1", [:drying])
     for station in Station.all { expect_no_defect(station) }
 
-    _ = inspect("P1", :machining, [crack])
+    _ = inspect("P1", :machining, [crack()])
     for station in [Station.drying, :assembly, :finishing] { expect_no_defect(station) }
 
     expect inspect("P1", :machining, scrapped: true).status() == 201
@@ -116,21 +106,21 @@ test "a piece's repairs stop at 2,000 defects, and it can still be passed or scr
   set_time_limit(3m)
   is_scrapped = each(false, true)
   with_piece(() => {
-    crack = fault("CRACK", :drying, 5)
     for station in Station.all[..2] {
-      expect inspect("P1", station, List.filled(999, crack)).status() == 201
+      expect inspect("P1", station, List.filled(999, crack())).status() == 201
       pass_at("P1", [station])
     }
 
-    expect inspect("P1", :assembly, [crack, crack, crack]).text_at("code") == "too_many_defects"
-    expect inspect("P1", :assembly, [crack, crack]).status() == 201
-    expect inspect("P1", :assembly, [crack]).status() == 409
+    expect inspect("P1", :assembly, [crack(), crack(), crack()]).text_at("code")
+      == "too_many_defects"
+    expect inspect("P1", :assembly, [crack(), crack()]).status() == 201
+    expect inspect("P1", :assembly, [crack()]).status() == 409
 
     // Another piece has its own count.
     _ = add_piece("P2")
-    expect inspect("P2", :drying, [crack]).status() == 201
+    expect inspect("P2", :drying, [crack()]).status() == 201
 
-    expect inspect("P1", :assembly, if is_scrapped { [crack] } else { [] }, is_scrapped).status()
+    expect inspect("P1", :assembly, if is_scrapped { [crack()] } else { [] }, is_scrapped).status()
       == 201
     expect admin().get("/pieces/P1").int_at("checks.size") == 6
   })
@@ -138,14 +128,14 @@ test "a piece's repairs stop at 2,000 defects, and it can still be passed or scr
 
 test "a check that's refused saves nothing" {
   with_piece(() => {
-    good = fault("CRACK", :drying, 5)
+    good = crack()
     expect inspect("P2", :drying).status() == 404
     expect inspect("P1", :drying, [good, fault("MOLD", :drying, 5)]).text_at("code")
       == "unknown_defect_type"
     expect inspect("P1", :drying, [good, fault("CRACK", :assembly, 5)]).text_at("code")
       == "origin_too_late"
     for cost in [-1, 1_000_000_001] {
-      expect inspect("P1", :drying, [good, fault("CRACK", :drying, cost)]).status() == 400
+      expect inspect("P1", :drying, [good, crack(cost)]).status() == 400
     }
 
     expect with_new_key(admin()).post("/pieces/P1/checks", `{"station":"drying"}`).status() == 400
@@ -165,7 +155,7 @@ test "blame follows the checklist that a station had when it passed the piece" {
     _ = set_checklist(:drying, [])
     _ = set_checklist(:assembly, ["CRACK"])
 
-    caught = inspect("P1", :finishing, [fault("CRACK", :drying, 5)])
+    caught = inspect("P1", :finishing, [crack()])
     expect caught.json_at("defects.0.missed_by") == `["drying"]`
     expect caught.int_at("defects.size") == 1 and caught.int_at("defects.0.distance") == 3
   })
@@ -175,7 +165,7 @@ test "when inspectors pass or scrap a piece at once, only one of them is recorde
   with_piece(() => {
     clients = ["mai", "nam", "hoa"].map(name => with_new_key(add_person(name, :inspector).client))
     pass = check_body(:drying, [])
-    bodies = [pass, pass, check_body(:drying, [fault("CRACK", :drying, 5)], scrapped: true)]
+    bodies = [pass, pass, check_body(:drying, [crack()], scrapped: true)]
     statuses = simulate(only: [], () => {
       tasks.map_index(3, i => clients[i].post("/pieces/P1/checks", bodies[i]).status())
     })
@@ -187,7 +177,7 @@ test "when inspectors pass or scrap a piece at once, only one of them is recorde
 
 test "when a piece that awaits repair is passed and scrapped at once, only one is recorded" {
   with_piece(() => {
-    _ = inspect("P1", :drying, [fault("CRACK", :drying, 5)])
+    _ = inspect("P1", :drying, [crack()])
     clients = ["mai", "nam"].map(name => with_new_key(add_person(name, :inspector).client))
     bodies = [check_body(:drying, []), check_body(:drying, [], scrapped: true)]
     statuses = simulate(only: [], () => {
@@ -204,10 +194,7 @@ test "when a piece that awaits repair is passed and scrapped at once, only one i
 test "when two inspectors find defects at once, both checks are kept" {
   with_piece(() => {
     attempts = simulate(only: [], () => {
-      tasks.map_index(
-        2,
-        _ => inspect("P1", :drying, [fault("CRACK", :drying, 5)]).int_at("attempt"),
-      )
+      tasks.map_index(2, _ => inspect("P1", :drying, [crack()]).int_at("attempt"))
     })
 
     expect attempts.sorted() == [1, 2]
@@ -219,7 +206,7 @@ test "a retry doesn't charge a repair twice, whatever went wrong the first time"
   set_time_limit(3m)
   with_piece(() => {
     client = admin().with_header("idempotency-key", "k")
-    body = check_body(:drying, [fault("CRACK", :drying, 5)])
+    body = check_body(:drying, [crack()])
     _ = simulate(() => client.post("/pieces/P1/checks", body))
     expect client.post("/pieces/P1/checks", body).status() == 201
     expect test_db.rows("select count(*), sum(repair_cost) from defect") == [["1", "5"]]
@@ -229,7 +216,7 @@ test "a retry doesn't charge a repair twice, whatever went wrong the first time"
 test "a retry under the account's new token doesn't charge a repair twice" {
   with_piece(() => {
     mai = add_person("mai", :inspector)
-    body = check_body(:drying, [fault("CRACK", :drying, 5)])
+    body = check_body(:drying, [crack()])
     first = mai.client.with_header("idempotency-key", "k").post("/pieces/P1/checks", body)
 
     renewed = with_token("mai", admin().post("/accounts/{mai.id}/token", "").text_at("token"))
@@ -248,7 +235,7 @@ test "a pass that's meant for another attempt doesn't cancel a crack" {
     _ = add_defect_type("CRACK")
     _ = add_piece("A", order_id: order_id)
     pass_at("A", Station.all[..3])
-    expect inspect("A", :finishing, [fault("CRACK", :drying, 85_000)], attempt: 1).status() == 201
+    expect inspect("A", :finishing, [crack(85_000)], attempt: 1).status() == 201
 
     for attempt in [1, 3] {
       body = check_body(:finishing, [], attempt: attempt)
@@ -268,7 +255,7 @@ test "a crack that names its attempt is charged once, whoever sends it again and
     _ = add_defect_type("CRACK")
     _ = add_piece("B", lot: "LB")
     (path, mai) = ("/pieces/B/checks", add_person("mai", :inspector).client)
-    body = check_body(:drying, [fault("CRACK", :drying, 85_000)], attempt: 1)
+    body = check_body(:drying, [crack(85_000)], attempt: 1)
     keyed = mai.with_header("idempotency-key", "k")
     first = keyed.post(path, body)
     retry = keyed.post(path, body)
@@ -308,8 +295,7 @@ fn pass_with(field: Str, value: Str) -> Reply {
 test "a check's other faults are refused ahead of a wrong attempt or checklist" {
   set_time_limit(3m)
   with_piece(() => {
-    crack = fault("CRACK", :drying, 5)
-    for _ in 0..2 { _ = inspect("P1", :drying, List.filled(1000, crack)) }
+    for _ in 0..2 { _ = inspect("P1", :drying, List.filled(1000, crack())) }
     pass_at("P1", [:drying])
 
     faulty: List<(Text, Station, List<Fault>, Bool)> = [
@@ -317,8 +303,8 @@ test "a check's other faults are refused ahead of a wrong attempt or checklist" 
       ("origin_too_late", :machining, [fault("CRACK", :assembly, 5)], false),
       ("unknown_defect_type", :machining, [fault("MOLD", :drying, 5)], false),
       ("wrong_station", :assembly, [], false),
-      ("wrong_station", :assembly, [crack], false),
-      ("too_many_defects", :machining, [crack], false),
+      ("wrong_station", :assembly, [crack()], false),
+      ("too_many_defects", :machining, [crack()], false),
     ]
     for (code, station, defects, scrapped) in faulty {
       expect inspect("P1", station, defects, scrapped, attempt: 9).text_at("code") == code
@@ -330,8 +316,7 @@ test "a check's other faults are refused ahead of a wrong attempt or checklist" 
 test "when a crack and a pass name one attempt at once, only one of them is recorded" {
   with_piece(() => {
     clients = ["mai", "nam"].map(name => with_new_key(add_person(name, :inspector).client))
-    crack = check_body(:drying, [fault("CRACK", :drying, 5)], attempt: 1)
-    bodies = [crack, check_body(:drying, [], attempt: 1)]
+    bodies = [check_body(:drying, [crack()], attempt: 1), check_body(:drying, [], attempt: 1)]
     statuses = simulate(only: [], () => {
       tasks.map_index(2, i => clients[i].post("/pieces/P1/checks", bodies[i]).status())
     })

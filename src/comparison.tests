@@ -7,7 +7,8 @@ import ./database
 import ./main
 import ./line { Station }
 import ./scenes {
-  add_defect_type, add_piece, admin, all_items, fault, inspect, pass_at, server_keys, with_server,
+  add_defect_type, add_piece, admin, all_items, crack, fault, inspect, pass_at, server_keys,
+  with_server,
 }
 
 with scenarios
@@ -26,7 +27,7 @@ fn pass_all(serials: [Text], stations: [Station]) {
 
 fn fail_all(serials: [Text], station: Station) {
   for serial in serials {
-    expect inspect(serial, station, [fault("CRACK", :drying, 80_000)]).status() == 201
+    expect inspect(serial, station, [crack(80_000)]).status() == 201
   }
 }
 
@@ -129,7 +130,7 @@ test "a row has the yield report's fields, and what its pieces' defects cost" {
     serials = add_lot("L1", 4)
     pass_at(serials[0], Station.all)
     pass_all(serials[1..3], [:drying])
-    faults = [fault("CRACK", :drying, 60), fault("CRACK", :machining, 41)]
+    faults = [crack(60), fault("CRACK", :machining, 41)]
     _ = inspect(serials[1], :machining, faults, scrapped: true)
 
     yield_fields = admin().get("/reports/yield").body.trim_prefix("\{").trim_suffix("}")
@@ -196,7 +197,7 @@ test "rows tie if they show the same figure, though one is a fraction worse" {
     _ = add_defect_type("CRACK")
     for (lot, cost) in [("A", 10), ("B", 11)] {
       serials = add_lot(lot, 2)
-      _ = inspect(serials[0], :drying, [fault("CRACK", :drying, cost)])
+      _ = inspect(serials[0], :drying, [crack(cost)])
       pass_at(serials[1], [:drying])
     }
 

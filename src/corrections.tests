@@ -7,8 +7,9 @@ import server/test_db
 import ./database
 import ./main
 import ./scenes {
-  Person, all_items, add_order, expect_refusal, add_defect_type, add_person, add_piece, admin,
-  fault, inspect, pass_at, server_keys, set_checklist, with_server, check_body, with_new_key,
+  Person, add_defect_type, add_order, add_person, add_piece, admin, all_items, check_body, crack,
+  expect_refusal, fault, inspect, pass_at, server_keys, set_checklist, with_new_key, with_piece,
+  with_server,
 }
 
 with scenarios
@@ -23,7 +24,7 @@ test "each change to a piece is listed once, with who made it and what the piece
     _ = add_defect_type("CRACK")
     _ = add_piece("D", "M", "BAD", order_id)
     pass_at("D", Station.all[..3])
-    _ = inspect("D", :finishing, [fault("CRACK", :drying, 900_000)], scrapped: true)
+    _ = inspect("D", :finishing, [crack(900_000)], scrapped: true)
     path = "/pieces/D/corrections"
     expect lan.client.get(path).body == `{"items":[]}`
 
@@ -87,10 +88,8 @@ test "changes to a piece at once are each recorded once, and each follows on fro
 
 // Defect 1 is a crack that assembly caught, and put down to machining.
 fn with_defect(scene: fn()) {
-  with_server(() => {
-    _ = add_defect_type("CRACK")
+  with_piece(() => {
     _ = set_checklist(:drying, ["CRACK"])
-    _ = add_piece("P1")
     pass_at("P1", [:drying, :machining])
     _ = inspect("P1", :assembly, [fault("CRACK", :machining, 100)])
     scene()
@@ -159,7 +158,7 @@ fn with_mistaken_crack(scene: fn(Person, Int)) {
     _ = set_checklist(:finishing, ["CRACK", "WARP"])
     _ = add_piece("C", lot: "LC", order_id: order_id)
     pass_at("C", Station.all[..3])
-    caught = inspect("C", :finishing, [fault("CRACK", :drying, 85_000)])
+    caught = inspect("C", :finishing, [crack(85_000)])
     expect caught.json_at("defects.0.missed_by") == `["drying"]`
     pass_at("C", [:finishing])
     _ = set_checklist(:assembly, ["WARP"])
@@ -276,10 +275,9 @@ test "a correction from before the upgrade shows the type that its defect then h
 
 // Drying looks for cracks, and no station looks for warps.
 fn with_two_types(scene: fn()) {
-  with_server(() => {
-    for code in ["CRACK", "WARP"] { _ = add_defect_type(code) }
+  with_piece(() => {
+    _ = add_defect_type("WARP")
     _ = set_checklist(:drying, ["CRACK"])
-    _ = add_piece("P1")
     scene()
   })
 }
@@ -288,7 +286,7 @@ test "a retry of a check gets its first reply, though its defect has been correc
   with_two_types(() => {
     pass_at("P1", [:drying])
     client = with_new_key(admin())
-    body = check_body(:machining, [fault("CRACK", :drying, 85_000)])
+    body = check_body(:machining, [crack(85_000)])
     first = client.post("/pieces/P1/checks", body)
     expect first.json_at("defects")
       == `[{"id":1,"defect_type":"CRACK","origin":"drying","repair_cost":85000,"distance":1,"missed_by":["drying"]}]`
@@ -307,7 +305,7 @@ test "a retry of a check gets its first reply, though its defect has been correc
 
 test "a check and a correction both refuse a late origin ahead of an unknown type" {
   with_two_types(() => {
-    _ = inspect("P1", :drying, [fault("CRACK", :drying, 85_000)])
+    _ = inspect("P1", :drying, [crack(85_000)])
     (unknown, late) = (fault("NOPE", :drying, 85_000), fault("CRACK", :finishing, 85_000))
 
     // Machining is the wrong station too.
@@ -323,7 +321,7 @@ test "a check and a correction both refuse a late origin ahead of an unknown typ
 
 test "an empty correction is taken, and isn't listed" {
   with_two_types(() => {
-    _ = inspect("P1", :drying, [fault("CRACK", :drying, 85_000)])
+    _ = inspect("P1", :drying, [crack(85_000)])
     for path in ["/pieces/P1", "/defects/1"] {
       expect admin().patch(path, `{}`).status() == 200
       expect admin().get("{path}/corrections").body == `{"items":[]}`

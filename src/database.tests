@@ -6,20 +6,12 @@ import server/test_db
 import ./line { Check, Station, Verdict }
 import ./main
 import ./scenes {
-  add_defect_type, add_order, add_person, add_piece, admin, fault, inspect, pass_at, server_keys,
-  set_checklist, with_server,
+  add_defect_type, add_order, add_person, add_piece, admin, crack, fault, inspect, pass_at,
+  server_keys, set_checklist, with_piece,
 }
 
 with scenarios
 with Keys, keys.KeyChecks = server_keys()
-
-fn with_piece(scene: fn()) {
-  with_server(() => {
-    _ = add_defect_type("CRACK")
-    _ = add_piece("P1")
-    scene()
-  })
-}
 
 // Returns why the database refused the statement, or none if it was saved.
 fn refusal_of(statement: sql.Statement) -> Text? {
@@ -37,7 +29,7 @@ fn breaks(rule: Str, statement: sql.Statement) -> Bool {
 test "the database itself refuses to undo a check, or to let one disagree with its defects" {
   with_piece(() => {
     pass_at("P1", [:drying])
-    _ = inspect("P1", :machining, [fault("CRACK", :drying, 5)])
+    _ = inspect("P1", :machining, [crack()])
     expect breaks("check_is_final", "update piece_check set inspector_id = 1")
     expect breaks("check_is_kept", "delete from piece_check where verdict = 'passed'")
     expect breaks("defect_is_kept", "delete from defect")
@@ -87,7 +79,7 @@ test "the database takes the check that's due, and no other station's or attempt
     // Another piece's checks mustn't let this one through.
     _ = add_piece("P2")
     for station in Station.all {
-      _ = inspect("P2", station, [fault("CRACK", :drying, 5)])
+      _ = inspect("P2", station, [crack()])
       pass_at("P2", [station])
     }
 
@@ -124,16 +116,15 @@ fn saves_without_defect(station: Station, attempt: Int, verdict: Verdict) -> Boo
 
 test "the database fails a piece with no defect only by scrapping it where it awaits repair" {
   with_piece(() => {
-    crack = fault("CRACK", :drying, 5)
     _ = add_piece("P2")
-    _ = inspect("P2", :drying, [crack])
+    _ = inspect("P2", :drying, [crack()])
     expect_no_bare_failure(except: none)
 
-    _ = inspect("P1", :drying, [crack])
+    _ = inspect("P1", :drying, [crack()])
     pass_at("P1", [:drying])
     expect_no_bare_failure(except: none)
 
-    _ = inspect("P1", :machining, [crack])
+    _ = inspect("P1", :machining, [crack()])
     expect_no_bare_failure(except: (:machining, 2, :scrapped))
     expect saves_without_defect(:machining, 2, :scrapped)
     expect_no_bare_failure(except: none)
@@ -239,7 +230,7 @@ test "the database takes a defect only with the stations whose checklists covere
 test "the database lets no charge change without a correction, and keeps each correction" {
   with_piece(() => {
     pass_at("P1", [:drying])
-    _ = inspect("P1", :machining, [fault("CRACK", :drying, 5)])
+    _ = inspect("P1", :machining, [crack()])
     expect breaks("charge_follows_correction", "update defect set repair_cost = 0")
     expect breaks("charge_follows_correction", "update defect set origin = 'machining'")
 

@@ -5,8 +5,8 @@ import server/test_db
 import ./database
 import ./main
 import ./scenes {
-  Person, add_defect_type, add_person, add_piece, admin, all_items, expect_refusal, fault, inspect,
-  pass_at, server_keys, with_server,
+  Person, add_defect_type, add_person, add_piece, admin, all_items, crack, expect_refusal, fault,
+  inspect, pass_at, server_keys, with_server,
 }
 
 with scenarios
@@ -80,7 +80,7 @@ test "a buyer sees their order's checks at finishing, with no costs, causes or e
     for code in ["CRACK", "RUN"] { _ = add_defect_type(code) }
     for (serial, order_id) in [("A1", anns), ("A2", anns), ("B1", bos)] {
       _ = add_piece(serial, order_id: order_id)
-      _ = inspect(serial, :drying, [fault("CRACK", :drying, 111)])
+      _ = inspect(serial, :drying, [crack(111)])
       pass_at(serial, [:drying, :machining, :assembly])
     }
 
@@ -120,7 +120,7 @@ test "a buyer sees that a piece was scrapped after a repair, and sees its defect
     _ = admin().post("/defect-types", `{"code":"CRACK","name":"Crack"}`)
     _ = add_piece("D", order_id: order_id)
     pass_at("D", [:drying, :machining, :assembly])
-    _ = inspect("D", :finishing, [fault("CRACK", :drying, 5)])
+    _ = inspect("D", :finishing, [crack()])
     expect inspect("D", :finishing, scrapped: true).status() == 201
 
     seen = ann.client.get("/orders/{order_id}/final-inspections")

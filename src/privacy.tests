@@ -10,8 +10,8 @@ import ./database
 import ./line { Station }
 import ./main
 import ./scenes {
-  Person, add_defect_type, add_order, add_person, add_piece, admin, check_body, fault, inspect,
-  pass_at, server_keys, set_checklist, with_new_key, with_server,
+  Person, add_defect_type, add_order, add_person, add_piece, admin, check_body, crack, fault,
+  inspect, pass_at, server_keys, set_checklist, with_new_key, with_server,
 }
 
 with scenarios
@@ -19,7 +19,7 @@ with Keys, keys.KeyChecks = server_keys()
 
 // Returns the id of the first defect.
 fn repair_at_finishing(serial: Str) -> Int {
-  faults = [fault("RUN", :finishing, 70), fault("CRACK", :drying, 900)]
+  faults = [fault("RUN", :finishing, 70), crack(900)]
   id = inspect(serial, :finishing, faults).int_at("defects.0.id")
   pass_at(serial, [:finishing])
   id
@@ -55,7 +55,7 @@ test "a buyer can't tell what happened before finishing" {
         for serial in ["A2", "A1"] {
           _ = add_piece(serial, lot: "DAMP", order_id: order_id)
           for station in Station.all[..3] {
-            body = check_body(station, [fault("CRACK", :drying, 30), fault("MOLD", station, 40)])
+            body = check_body(station, [crack(30), fault("MOLD", station, 40)])
             expect with_new_key(mai.client).post("/pieces/{serial}/checks", body).status() == 201
             pass_at(serial, [station])
           }

@@ -7,8 +7,8 @@ import ./database
 import ./main
 import ./line { Station }
 import ./scenes {
-  Person, add_defect_type, add_order, add_person, add_piece, admin, fault, inspect, pass_at,
-  server_keys, with_server,
+  add_defect_type, add_order, add_person, add_piece, admin, crack, inspect, pass_at, server_keys,
+  with_server,
 }
 import ./access
 
@@ -27,7 +27,7 @@ fn counts(client: TestClient, order_id: Int, query: Str = "") -> (Int, Int, Int)
 
 // Returns the id of the first defect.
 fn reject(serial: Str, station: Station, defects: Size = 1, scrapped: Bool = false) -> Int {
-  faults = List.filled(defects, fault("CRACK", :drying, 80_000))
+  faults = List.filled(defects, crack(80_000))
   inspect(serial, station, faults, scrapped).int_at("defects.0.id")
 }
 

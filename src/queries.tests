@@ -3,7 +3,7 @@ import json
 import keys
 import server/scenarios { anonymous }
 import ./scenes {
-  add_defect_type, add_person, add_piece, admin, fault, inspect, server_keys, with_server,
+  add_person, add_piece, admin, crack, inspect, server_keys, with_piece, with_server,
 }
 
 with scenarios
@@ -81,7 +81,7 @@ test "a well-formed query is answered, even if it matches nothing" {
 test "a parameter with no name is refused, and a stray `&` isn't a parameter" {
   with_a_failed_piece(() => {
     _ = add_piece("C", lot: "LC")
-    _ = inspect("C", :drying, [fault("CRACK", :drying, 85_000)])
+    _ = inspect("C", :drying, [crack(85_000)])
     for path in paths + ["/reports/comparison?by=lot&"] {
       nameless = admin().get("{path}=L7")
       expect nameless.status() == 400 and json.parse(nameless.body).root().get("field") is none
@@ -189,10 +189,8 @@ fn expect_taken_whole(path: Str, parts: [Part]) {
 }
 
 fn with_a_failed_piece(scene: fn()) {
-  with_server(() => {
-    _ = add_defect_type("CRACK")
-    _ = add_piece("A")
-    _ = inspect("A", :drying, [fault("CRACK", :drying, 5)])
+  with_piece(() => {
+    _ = inspect("P1", :drying, [crack()])
     scene()
   })
 }

@@ -1,8 +1,8 @@
 import keys
 import server/scenarios { Reply }
 import ./scenes {
-  add_defect_type, add_person, add_piece, admin, all_items, fault, inspect, pass_at, server_keys,
-  set_checklist, with_server,
+  add_defect_type, add_person, add_piece, admin, all_items, crack, fault, inspect, pass_at,
+  server_keys, set_checklist, with_server,
 }
 
 with scenarios
@@ -27,15 +27,12 @@ fn with_a_days_work(scene: fn()) {
       fault("LOOSE", :machining, 20_000),
     ])
     pass_at("REPAIRED", [:assembly])
-    _ = inspect("REPAIRED", :finishing, [
-      fault("CRACK", :drying, 200_000),
-      fault("RUN", :finishing, 70_000),
-    ])
+    _ = inspect("REPAIRED", :finishing, [crack(200_000), fault("RUN", :finishing, 70_000)])
     pass_at("REPAIRED", [:finishing])
 
     _ = add_piece("SCRAPPED", "TABLE", "L2")
     pass_at("SCRAPPED", [:drying])
-    _ = inspect("SCRAPPED", :machining, [fault("CRACK", :drying, 500_000)], scrapped: true)
+    _ = inspect("SCRAPPED", :machining, [crack(500_000)], scrapped: true)
 
     _ = add_piece("STARTED", "TABLE", "L3")
     pass_at("STARTED", [:drying])
@@ -125,7 +122,7 @@ test "causes of the same cost are each on one page" {
     _ = add_defect_type("WARP")
     for (serial, model, lot) in [("A", "CHAIR", "L1"), ("B", "CHAIR", "L2"), ("C", "TABLE", "L1")] {
       _ = add_piece(serial, model, lot)
-      _ = inspect(serial, :drying, [fault("CRACK", :drying, 0), fault("WARP", :drying, 0)])
+      _ = inspect(serial, :drying, [crack(0), fault("WARP", :drying, 0)])
     }
 
     for (split, count) in [("", 2), ("by=model", 4), ("by=lot", 4), ("by=model&by=lot", 6)] {
@@ -159,7 +156,7 @@ test "a defect that's listed again in a scrapping is charged again, and its piec
     _ = add_defect_type("CRACK")
     _ = add_piece("C", lot: "LC")
     for scrapped in [false, true] {
-      expect inspect("C", :drying, [fault("CRACK", :drying, 85_000)], scrapped).status() == 201
+      expect inspect("C", :drying, [crack(85_000)], scrapped).status() == 201
     }
 
     expect causes("lot=LC")

@@ -59,11 +59,22 @@ pub fn add_piece(
   admin().post("/pieces", body.put("order_id", order_id).finish())
 }
 
+// The server has the defect type CRACK, and a piece P1 that hasn't been checked.
+pub fn with_piece(scene: fn()) {
+  with_server(() => {
+    _ = add_defect_type("CRACK")
+    _ = add_piece("P1")
+    scene()
+  })
+}
+
 pub data Fault is Json { defect_type: Text, origin: Station, repair_cost: Int }
 
 pub fn fault(defect_type: Str, origin: Station, repair_cost: Int) -> Fault {
   Fault { defect_type, origin, repair_cost }
 }
+
+pub fn crack(repair_cost: Int = 5) -> Fault { fault("CRACK", :drying, repair_cost) }
 
 pub fn check_body(
   station: Station,

@@ -6,8 +6,8 @@ import keys
 import server/scenarios { TestClient }
 import ./line { Station }
 import ./scenes {
-  add_defect_type, add_person, add_piece, admin, check_body, checklist_id_of, set_checklist,
-  expect_refusal, fault, pass_at, server_keys, with_new_key, with_server,
+  add_person, admin, check_body, checklist_id_of, crack, expect_refusal, pass_at, server_keys,
+  set_checklist, with_new_key, with_piece,
 }
 
 with scenarios
@@ -38,7 +38,7 @@ fn look() -> Sight {
 
 fn send(client: TestClient, seen: Sight, finding: Finding) {
   station = seen.station else return
-  defects = if finding == :nothing { List<scenes.Fault>() } else { [fault("CRACK", :drying, 5)] }
+  defects = if finding == :nothing { List<scenes.Fault>() } else { [crack()] }
   body = check_body(station, defects, finding == :beyond_repair, seen.attempt, seen.checklist_id)
 
   now = look()
@@ -65,9 +65,7 @@ fn send(client: TestClient, seen: Sight, finding: Finding) {
 }
 
 fn play(start: Station, steps: [Step]) {
-  with_server(() => {
-    _ = add_defect_type("CRACK")
-    _ = add_piece("P1")
+  with_piece(() => {
     pass_at("P1", Station.all[..Int(start)])
     clients = ["mai", "nam"].map(name => add_person(name, :inspector).client)
 
