@@ -1,5 +1,4 @@
 // Lots, models and weeks are compared while their pieces are still on the line.
-import json
 import keys
 import server/scenarios { move_clock }
 import server/test_db
@@ -7,8 +6,8 @@ import ./database
 import ./main
 import ./line { Station }
 import ./scenes {
-  add_defect_type, add_piece, admin, all_items, crack, fault, inspect, pass_at, server_keys,
-  with_server,
+  add_defect_type, add_piece, admin, all_items, crack, fault, fields_of, inspect, pass_at,
+  server_keys, with_server, yield_of,
 }
 
 with scenarios
@@ -31,34 +30,22 @@ fn fail_all(serials: [Text], station: Station) {
   }
 }
 
-fn yield_of(lot: Str) -> Text {
-  report = admin().get("/reports/yield?lot={lot}")
-  ["failed", "pending", "percent", "running_percent"].map(name => report.json_at(name)).join(" ")
-}
-
-// Returns each row of the comparison, from all of its pages, as the values of these fields. One
-// that it doesn't have is a dash.
-fn rows(query: Str, fields: [Str]) -> List<Text> {
-  all_items("/reports/comparison?{query}").map(item => {
-    row = json.parse(item)
-    fields.map(name => row.root().get(name)?.json() else "-").join(" ").replace("\"", "")
-  })
-}
+fn rows(query: Str, names: [Str]) -> List<Text> { fields_of("/reports/comparison?{query}", names) }
 
 fn work_big_lot() {
   big = add_lot("BIG", 200)
-  expect yield_of("BIG") == "0 200 null null"
+  expect yield_of("lot=BIG") == "0 0 200 null null"
 
   fail_all(big[..17], :drying)
   pass_all(big[17..], [:drying])
-  expect yield_of("BIG") == "17 183 0.00 91.50"
+  expect yield_of("lot=BIG") == "0 17 183 0.00 91.50"
 
   pass_all(big[..17], [:drying])
   fail_all(big[..5], :machining)
   pass_all(big[5..17], [:machining])
   fail_all(big[17..27], :machining)
   pass_all(big[27..117], [:machining])
-  expect yield_of("BIG") == "27 173 0.00 82.35"
+  expect yield_of("lot=BIG") == "0 27 173 0.00 82.35"
 }
 
 // Rounding 5/6 before multiplying it by 3/5 would give 49.99.
@@ -68,7 +55,7 @@ fn work_lot_of_six() {
   pass_all(six, [:drying])
   fail_all(six[..3], :machining)
   pass_all(six, Station.all[1..])
-  expect yield_of("SIX") == "3 0 50.00 50.00"
+  expect yield_of("lot=SIX") == "3 3 0 50.00 50.00"
 }
 
 fn lots(query: Str) -> Text { rows("by=lot&{query}", ["lot"]).join(" ") }

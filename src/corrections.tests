@@ -2,14 +2,14 @@ import json
 import keys
 import sql
 import tasks
-import server/scenarios { Reply }
+import server/scenarios
 import server/test_db
 import ./database
 import ./main
 import ./scenes {
-  Person, add_defect_type, add_order, add_person, add_piece, admin, all_items, check_body, crack,
-  expect_refusal, fault, inspect, pass_at, server_keys, set_checklist, with_new_key, with_piece,
-  with_server,
+  Person, add_defect_type, add_order, add_person, add_piece, admin, check_body, crack,
+  down_the_line, expect_refusal, fault, fields_of, inspect, pass_at, server_keys, set_checklist,
+  with_new_key, with_piece, with_server,
 }
 
 with scenarios
@@ -170,16 +170,9 @@ fn missed_by() -> Text {
   admin().get("/pieces/C").json_at("checks.3.defects.0.missed_by")
 }
 
-fn down_the_line(report: Reply, field: Str) -> List<Int> {
-  List.filled_by(4, place => report.int_at("stations.{place}.{field}"))
-}
-
 // Returns each of the defect's corrections as its old type and its new one.
 fn type_changes(id: Int) -> List<Text> {
-  all_items("/defects/{id}/corrections?limit=1").map(item => {
-    fields = json.parse(item)
-    "{fields.at("old_defect_type").text()} {fields.at("new_defect_type").text()}"
-  })
+  fields_of("/defects/{id}/corrections?limit=1", ["old_defect_type", "new_defect_type"])
 }
 
 test "a corrected type moves the cause, the blame and the name that the buyer sees" {
@@ -191,8 +184,8 @@ test "a corrected type moves the cause, the blame and the name that the buyer se
 
     escapes = admin().get("/reports/escapes?lot=LC")
     expect escapes.json_at("stations.0.caused") == `{"defects":1,"cost":85000}`
-    expect down_the_line(escapes, "missed") == [0, 1, 0, 0]
-    expect down_the_line(escapes, "not_on_checklist") == [1, 0, 1, 0]
+    expect down_the_line(escapes, "missed") == "0 1 0 0"
+    expect down_the_line(escapes, "not_on_checklist") == "1 0 1 0"
     expect admin().get("/reports/causes?lot=LC").json_at("items")
       == `[{"origin":"drying","defect_type":"WARP","cost":85000,"defects":1,"pieces":1}]`
     expect admin().get("/reports/yield?lot=LC").int_at("failed") == 1

@@ -6,8 +6,8 @@ import keys
 import server/scenarios { Reply, move_clock }
 import ./line { Station }
 import ./scenes {
-  Person, add_defect_type, add_order, add_person, add_piece, admin, all_items, fault, inspect,
-  server_keys, set_checklist, with_server,
+  Person, add_defect_type, add_order, add_person, add_piece, admin, all_items, fault, fields_of,
+  inspect, server_keys, set_checklist, with_server,
 }
 
 with scenarios
@@ -513,18 +513,10 @@ fn compare_history(piece: ModelPiece, history: Reply) {
   expect shown == expected
 }
 
-// Returns the values of these fields, for each item of a list.
-fn fields_of(target: Str, names: [Text]) -> List<Text> {
-  all_items("{target}?").map(item => {
-    fields = json.parse(item)
-    names.map(name => fields.at(name).json().text().replace("\"", "")).join(" ")
-  })
-}
-
 fn ModelDefect.describe(self) -> Text { "{type_codes[@kind]} {Station.all[@origin].name} {@cost}" }
 
 fn Model.compare_defect_corrections(self, id: Int) {
-  names: List<Text> = [
+  names = [
     "old_defect_type", "old_origin", "old_cost", "new_defect_type", "new_origin", "new_cost",
     "supervisor_id",
   ]
@@ -539,7 +531,7 @@ fn Model.describe(self, labels: Labels) -> Text {
 }
 
 fn Model.compare_piece_corrections(self, number: Int) {
-  names: List<Text> = [
+  names = [
     "old_model", "old_lot", "old_order_id", "new_model", "new_lot", "new_order_id", "supervisor_id",
   ]
   expect fields_of("/pieces/P{number}/corrections", names) == @pieces[number].moves.map(
@@ -591,7 +583,7 @@ fn Model.compare_progress(self, order: Label) {
   expect @buyers[1 - order].client.get("{path}/progress").status() == 404
 
   // These ask nothing of the model.
-  passed = all_items("{path}/final-inspections?").count(item => item.contains(`"verdict":"passed"`))
+  passed = all_items("{path}/final-inspections").count(item => item.contains(`"verdict":"passed"`))
   on_order = all_items("/pieces?order_id={@order_ids[order]}").size
   for reply in [whole, seen] {
     expect reply.int_at("ready") == passed

@@ -5,7 +5,7 @@ import server/test_db
 import ./database
 import ./main
 import ./scenes {
-  Person, add_defect_type, add_person, add_piece, admin, all_items, crack, expect_refusal, fault,
+  Person, add_defect_type, add_person, add_piece, admin, crack, expect_refusal, fault, fields_of,
   inspect, pass_at, server_keys, with_server,
 }
 
@@ -37,7 +37,7 @@ test "references are compared byte for byte, and their length is counted in char
     expect_refusal(scenes.add_order(ann, "PO-1"), 409, "reference_taken")
     too_long = scenes.add_order(ann, "ỗ".repeat(201))
     expect too_long.status() == 400 and too_long.text_at("field") == "reference"
-    expect all_items("/orders?").map(item => json.parse(item).at("reference").text()) == references
+    expect fields_of("/orders", ["reference"]) == references
   })
 }
 
@@ -60,14 +60,7 @@ test "orders are listed oldest first, including those that a counter numbered" {
     ann = Person { id: 2, client: admin() }
     for reference in ["X", "W", "V", "U"] { _ = scenes.add_order(ann, reference) }
 
-    var listed = "", after = ""
-    loop {
-      page = admin().get("/orders?limit=1&after={after}")
-      listed += page.text_at("items.0.reference")
-      after = json.parse(page.body).at("next").opt_text() else break
-    }
-
-    expect listed == "ZYXWVU"
+    expect fields_of("/orders?limit=1", ["reference"]) == ["Z", "Y", "X", "W", "V", "U"]
     expect admin().get("/orders/2/final-inspections").status() == 200
   })
 }

@@ -1,14 +1,11 @@
 import keys
 import server/scenarios { wait }
-import ./scenes { add_order, add_person, admin, server_keys, with_server }
+import ./scenes { add_order, add_person, admin, fields_of, server_keys, with_server }
 
 with scenarios
 with Keys, keys.KeyChecks = server_keys()
 
-fn serials(query: Str) -> Text {
-  listed = admin().get("/pieces?{query}")
-  List.filled_by(listed.int_at("items.size"), i => listed.text_at("items.{i}.serial")).join(" ")
-}
+fn serials(query: Str) -> Text { fields_of("/pieces?{query}", ["serial"]).join(" ") }
 
 test "a piece has a serial of its own, and an order that exists or none" {
   with_server(() => {

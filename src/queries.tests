@@ -3,7 +3,7 @@ import json
 import keys
 import server/scenarios { anonymous }
 import ./scenes {
-  add_person, add_piece, admin, crack, inspect, server_keys, with_piece, with_server,
+  add_person, add_piece, admin, crack, fields_of, inspect, server_keys, with_piece, with_server,
 }
 
 with scenarios
@@ -65,16 +65,7 @@ test "a well-formed query is answered, even if it matches nothing" {
     expect admin().get("/reports/yield").int_at("pieces") == 3
     expect admin().get("/reports/yield?lot=NONE").int_at("pieces") == 0
     expect admin().get("/reports/causes?lot=L7&by=model&by=lot&limit=1&after=").status() == 200
-
-    var listed = "", target = "/pieces?limit=1"
-    loop {
-      page = admin().get(target)
-      listed += page.text_at("items.0.serial")
-      next = json.parse(page.body).at("next").opt_text() else break
-      target = "/pieces?limit=1&after={next}"
-    }
-
-    expect listed == "ABC"
+    expect fields_of("/pieces?limit=1", ["serial"]) == ["A", "B", "C"]
   })
 }
 

@@ -1,8 +1,8 @@
 import keys
-import server/scenarios { Reply }
+import server/scenarios
 import ./scenes {
-  add_defect_type, add_person, add_piece, admin, all_items, crack, fault, inspect, pass_at,
-  server_keys, set_checklist, with_server,
+  add_defect_type, add_person, add_piece, admin, all_items, crack, down_the_line, fault, fields_of,
+  inspect, pass_at, server_keys, set_checklist, with_server, yield_of,
 }
 
 with scenarios
@@ -41,19 +41,13 @@ fn with_a_days_work(scene: fn()) {
   })
 }
 
-// Returns the pieces that passed the first time, failed and are pending, and then the percentage.
-fn yield_of(query: Str) -> Text {
-  report = admin().get("/reports/yield?{query}")
-  ["first_pass", "failed", "pending", "percent"].map(name => report.json_at(name)).join(" ")
-}
-
 test "a repaired piece isn't a first-time pass, and its four defects make one failed piece" {
   with_a_days_work(() => {
-    expect yield_of("") == "2 2 2 50.00"
-    expect yield_of("model=CHAIR") == "2 1 0 66.66"
-    expect yield_of("lot=L2") == "0 2 0 0.00"
-    expect yield_of("lot=L3") == "0 0 2 null"
-    expect yield_of("lot=L4") == "0 0 0 null"
+    expect yield_of("") == "2 2 2 50.00 50.00"
+    expect yield_of("model=CHAIR") == "2 1 0 66.66 66.66"
+    expect yield_of("lot=L2") == "0 2 0 0.00 0.00"
+    expect yield_of("lot=L3") == "0 0 2 null 100.00"
+    expect yield_of("lot=L4") == "0 0 0 null null"
 
     report = admin().get("/reports/yield")
     expect report.int_at("pieces") == 6
@@ -69,12 +63,13 @@ test "cost goes to the station that caused a defect, and not the one that caught
   with_a_days_work(() => {
     report = admin().get("/reports/escapes")
     expect report.json_at("total") == `{"defects":5,"cost":820000}`
-    expect column(report, "caused.cost") == "700000 50000 0 70000"
-    expect column(report, "caught_at.drying.defects") == "0 0 0 0"
-    expect column(report, "caught_at.machining.defects") == "1 0 0 0"
-    expect column(report, "caught_at.assembly.defects") == "0 2 0 0"
-    expect column(report, "caught_at.finishing.cost") == "200000 0 0 70000"
-    expect column(admin().get("/reports/escapes?model=TABLE"), "caused.cost") == "500000 0 0 0"
+    expect down_the_line(report, "caused.cost") == "700000 50000 0 70000"
+    expect down_the_line(report, "caught_at.drying.defects") == "0 0 0 0"
+    expect down_the_line(report, "caught_at.machining.defects") == "1 0 0 0"
+    expect down_the_line(report, "caught_at.assembly.defects") == "0 2 0 0"
+    expect down_the_line(report, "caught_at.finishing.cost") == "200000 0 0 70000"
+    expect down_the_line(admin().get("/reports/escapes?model=TABLE"), "caused.cost")
+      == "500000 0 0 0"
   })
 }
 
@@ -83,15 +78,11 @@ test "the table shows how far defects traveled, and blames only where a checklis
     report = admin().get("/reports/escapes")
     expect List.filled_by(4, i => report.int_at("by_distance.{i}.defects")) == [1, 3, 0, 1]
     expect report.json_at("mean_distance") == "1.20"
-    expect column(report, "mean_distance") == "2.00 1.00 null 0.00"
-    expect column(report, "missed") == "2 0 1 0"
-    expect column(report, "not_on_checklist") == "0 3 0 0"
+    expect down_the_line(report, "mean_distance") == "2.00 1.00 null 0.00"
+    expect down_the_line(report, "missed") == "2 0 1 0"
+    expect down_the_line(report, "not_on_checklist") == "0 3 0 0"
     expect admin().get("/reports/escapes?lot=L1").json_at("mean_distance") == "null"
   })
-}
-
-fn column(report: Reply, path: Str) -> Text {
-  List.filled_by(4, i => report.json_at("stations.{i}.{path}")).join(" ")
 }
 
 fn causes(query: Str) -> List<Text> { all_items("/reports/causes?{query}") }
@@ -140,12 +131,7 @@ test "causes of the same cost go by origin and then type, each from Z to A" {
     _ = inspect("D", :finishing, cracks + [fault("WARP", :drying, 85_000)])
 
     for query in ["lot=LD", "lot=LD&limit=1"] {
-      listed = causes(query).map(item => {
-        cause = json.parse(item)
-        "{cause.at("origin").text()} {cause.at("defect_type").text()}"
-      })
-
-      expect listed
+      expect fields_of("/reports/causes?{query}", ["origin", "defect_type"])
         == ["machining CRACK", "finishing CRACK", "drying WARP", "drying CRACK", "assembly CRACK"]
     }
   })

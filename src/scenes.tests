@@ -1,6 +1,7 @@
 // Helpers for the tests that run the real server, beside an empty database.
 import json { Json }
 import keys { FakeKeys }
+import url
 import uuid
 import server/db { Schema }
 import server/scenarios { Reply, TestClient, as_user }
@@ -105,20 +106,49 @@ pub fn inspect(
   with_new_key(admin()).post("/pieces/{serial}/checks", body)
 }
 
+pub fn pass_at(serial: Str, stations: [Station]) {
+  for station in stations { expect inspect(serial, station).status() == 201 }
+}
+
+// ## Reading replies
+
 pub fn expect_refusal(reply: Reply, status: Int, code: Str) {
   expect reply.status() == status and reply.text_at("code") == code
 }
 
-// Follows a list's pages to the end, and returns each item as its JSON.
+// Follows a list's pages to the end, and returns each item as its JSON. No page may be over its
+// limit.
 pub fn all_items(target: Str) -> List<Text> {
+  (_, query) = target.cut('?')
+  separator = if query is none { "?" } else { "&" }
+  limit = url.parse_query(query else "").first_where(param => param.name == "limit")?.value.to_int()
   var found = List<Text>(), after = ""
   loop {
-    page = admin().get("{target}&after={after}")
+    page = admin().get("{target}{separator}after={after}")
+    expect page.int_at("items.size") <= (limit else 500)
     for i in 0..page.int_at("items.size") { found.push(page.json_at("items.{i}")) }
     after = json.parse(page.body).at("next").opt_text() else return found
   }
 }
 
-pub fn pass_at(serial: Str, stations: [Station]) {
-  for station in stations { expect inspect(serial, station).status() == 201 }
+// Returns each item of a list as the values of these fields, with spaces between them. A field that
+// the item doesn't have is a dash.
+pub fn fields_of(target: Str, names: [Str]) -> List<Text> {
+  all_items(target).map(item => {
+    fields = json.parse(item)
+    names.map(name => fields.root().get(name)?.json() else "-").join(" ").replace("\"", "")
+  })
+}
+
+// Returns each station's value in a report, from drying to finishing.
+pub fn down_the_line(report: Reply, path: Str) -> Text {
+  List.filled_by(4, place => report.json_at("stations.{place}.{path}")).join(" ")
+}
+
+// Returns the pieces that passed the first time, failed and are pending, and then `percent` and
+// `running_percent`.
+pub fn yield_of(query: Str) -> Text {
+  report = admin().get("/reports/yield?{query}")
+  names = ["first_pass", "failed", "pending", "percent", "running_percent"]
+  names.map(name => report.json_at(name)).join(" ")
 }
