@@ -4,8 +4,8 @@ import server/scenarios { Reply, move_clock }
 import server/test_db
 import ./scenes {
   Fault, add_defect_type, add_order, add_person, add_piece, admin, check_body, checklist_id_of,
-  crack, expect_refusal, fault, inspect, pass_at, server_keys, set_checklist, with_new_key,
-  with_piece, with_server, with_token,
+  crack, expect_bad_field, expect_refusal, fault, inspect, pass_at, server_keys, set_checklist,
+  with_new_key, with_piece, with_server, with_token,
 }
 
 with scenarios
@@ -61,8 +61,7 @@ test "a piece that couldn't be repaired is scrapped, and its crack counts once" 
     expect ["pieces", "failed", "pending", "stations.1.failed"].map(path => report.int_at(path))
       == [1, 1, 0, 1]
 
-    passing = inspect("A", :machining)
-    expect passing.status() == 409 and passing.text_at("code") == "off_the_line"
+    expect_refusal(inspect("A", :machining), 409, "off_the_line")
     expect admin().patch("/defects/{crack_id}", `{"repair_cost":485000}`).status() == 200
     expect_one_crack(485_000)
   })
@@ -97,8 +96,7 @@ test "any other scrapping with no defect is refused, and saves nothing" {
 
 fn expect_no_defect(station: Station) {
   history = admin().get("/pieces/P1").body
-  refusal = inspect("P1", station, scrapped: true)
-  expect refusal.status() == 400 and refusal.text_at("code") == "no_defect"
+  expect_refusal(inspect("P1", station, scrapped: true), 400, "no_defect")
   expect admin().get("/pieces/P1").body == history
 }
 
@@ -278,8 +276,7 @@ test "a crack that names its attempt is charged once, whoever sends it again and
 test "an attempt is a whole number from 1, or null" {
   with_piece(() => {
     for attempt in ["0", "-1", "1.5", `"1"`] {
-      refusal = pass_with("attempt", attempt)
-      expect refusal.status() == 400 and refusal.text_at("field") == "attempt"
+      expect_bad_field(pass_with("attempt", attempt), "attempt")
     }
 
     expect_refusal(pass_with("attempt", "{Int.max_value()}"), 409, "wrong_attempt")
@@ -354,8 +351,7 @@ test "a pass isn't saved under a checklist that its inspector never saw" {
 test "a checklist's id is a whole number, or null" {
   with_piece(() => {
     for id in ["1.5", `"1"`] {
-      refusal = pass_with("checklist_id", id)
-      expect refusal.status() == 400 and refusal.text_at("field") == "checklist_id"
+      expect_bad_field(pass_with("checklist_id", id), "checklist_id")
     }
 
     for id in [0, -1, Int.max_value()] {

@@ -8,8 +8,8 @@ import ./database
 import ./main
 import ./scenes {
   Person, add_defect_type, add_order, add_person, add_piece, admin, check_body, crack,
-  down_the_line, expect_refusal, fault, fields_of, inspect, pass_at, server_keys, set_checklist,
-  with_new_key, with_piece, with_server,
+  down_the_line, expect_bad_field, expect_refusal, fault, fields_of, inspect, pass_at, server_keys,
+  set_checklist, with_new_key, with_piece, with_server,
 }
 
 with scenarios
@@ -307,8 +307,7 @@ test "a check and a correction both refuse a late origin ahead of an unknown typ
 
     both = admin().patch("/defects/1", `{"defect_type":"NOPE","origin":"finishing"}`)
     expect_refusal(both, 400, "origin_too_late")
-    malformed = admin().patch("/defects/1", `{"defect_type":"nope"}`)
-    expect malformed.status() == 400 and malformed.text_at("field") == "defect_type"
+    expect_bad_field(admin().patch("/defects/1", `{"defect_type":"nope"}`), "defect_type")
   })
 }
 

@@ -5,7 +5,9 @@ import server/scenarios { Reply }
 import server/test_db
 import ./database
 import ./main
-import ./scenes { Person, add_person, admin, server_keys, with_server, with_token }
+import ./scenes {
+  Person, add_person, admin, expect_bad_field, server_keys, with_server, with_token,
+}
 
 with scenarios
 with Keys, keys.KeyChecks = server_keys()
@@ -27,10 +29,9 @@ fn add(named: Named, name: Str, buyer: Person) -> Reply {
   admin().post(named.path, body.put(named.field, name).finish())
 }
 
-fn expect_refused(named: Named, name: Str, buyer: Person) {
+fn expect_not_kept(named: Named, name: Str, buyer: Person) {
   listed = admin().get(named.path).body
-  refusal = add(named, name, buyer)
-  expect refusal.status() == 400 and refusal.text_at("field") == named.field
+  expect_bad_field(add(named, name, buyer), named.field)
   expect admin().get(named.path).body == listed
 }
 
@@ -43,9 +44,9 @@ fn expect_kept(named: Named, name: Str, buyer: Person) {
 test "a blank name or reference is refused, and any other keeps its spaces" {
   with_server(() => {
     ann = add_person("ann", :buyer)
-    expect_refused(:account, "   ", ann)
-    expect_refused(:defect_type, "\t\n", ann)
-    expect_refused(:order, " ", ann)
+    expect_not_kept(:account, "   ", ann)
+    expect_not_kept(:defect_type, "\t\n", ann)
+    expect_not_kept(:order, " ", ann)
     expect_kept(:order, " PO-1 ", ann)
   })
 }
@@ -84,7 +85,7 @@ test "a name is taken exactly when it has more than spaces, tabs and line breaks
     ann = add_person("ann", :buyer)
     for named in Named.all {
       if parts.all(part => part is :blank(_)) {
-        expect_refused(named, name, ann)
+        expect_not_kept(named, name, ann)
       } else {
         expect_kept(named, name, ann)
       }

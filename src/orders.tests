@@ -5,8 +5,8 @@ import server/test_db
 import ./database
 import ./main
 import ./scenes {
-  Person, add_defect_type, add_person, add_piece, admin, crack, expect_refusal, fault, fields_of,
-  inspect, pass_at, server_keys, with_server,
+  Person, add_defect_type, add_person, add_piece, admin, crack, expect_bad_field, expect_refusal,
+  fault, fields_of, inspect, pass_at, server_keys, with_server,
 }
 
 with scenarios
@@ -35,8 +35,7 @@ test "references are compared byte for byte, and their length is counted in char
     for reference in references { expect scenes.add_order(ann, reference).status() == 201 }
 
     expect_refusal(scenes.add_order(ann, "PO-1"), 409, "reference_taken")
-    too_long = scenes.add_order(ann, "ỗ".repeat(201))
-    expect too_long.status() == 400 and too_long.text_at("field") == "reference"
+    expect_bad_field(scenes.add_order(ann, "ỗ".repeat(201)), "reference")
     expect fields_of("/orders", ["reference"]) == references
   })
 }

@@ -3,7 +3,8 @@ import json
 import keys
 import server/scenarios { anonymous }
 import ./scenes {
-  add_person, add_piece, admin, crack, fields_of, inspect, server_keys, with_piece, with_server,
+  add_person, add_piece, admin, crack, expect_bad_field, fields_of, inspect, server_keys,
+  with_piece, with_server,
 }
 
 with scenarios
@@ -20,42 +21,37 @@ const paths: List<Text> = [
 
 const comparison: Text = "/reports/comparison?by=model&"
 
-fn expect_refused(target: Str, field: Str) {
-  reply = admin().get(target)
-  expect reply.status() == 400 and reply.text_at("field") == field
-}
-
 test "a filter that's misspelled or empty is refused by name" {
   with_server(() => {
     for path in paths {
-      expect_refused("{path}lott=L7", "lott")
-      expect_refused("{path}lot=L7&Model=X", "Model")
-      expect_refused("{path}lot=", "lot")
-      expect_refused("{path}lot", "lot")
-      expect_refused("{path}lot=L7&from=", "from")
+      expect_bad_field(admin().get("{path}lott=L7"), "lott")
+      expect_bad_field(admin().get("{path}lot=L7&Model=X"), "Model")
+      expect_bad_field(admin().get("{path}lot="), "lot")
+      expect_bad_field(admin().get("{path}lot"), "lot")
+      expect_bad_field(admin().get("{path}lot=L7&from="), "from")
     }
 
-    expect_refused("/reports/yield?by=lot", "by")
-    expect_refused("/reports/escapes?limit=5", "limit")
+    expect_bad_field(admin().get("/reports/yield?by=lot"), "by")
+    expect_bad_field(admin().get("/reports/escapes?limit=5"), "limit")
   })
 }
 
 test "the comparison's own parameters are refused by name, and no other report takes them" {
   with_server(() => {
-    expect_refused("/reports/comparison", "by")
+    expect_bad_field(admin().get("/reports/comparison"), "by")
     for query in ["lot=L7", "by=", "by=day", "by=lot&by=", "by=lot,model", "by=Lot"] {
-      expect_refused("/reports/comparison?{query}", "by")
+      expect_bad_field(admin().get("/reports/comparison?{query}"), "by")
     }
 
     for value in ["", "cost", "Name", "name&sort=yield", "name&sort=name"] {
-      expect_refused("{comparison}sort={value}", "sort")
+      expect_bad_field(admin().get("{comparison}sort={value}"), "sort")
     }
 
     for value in ["", "-1", "1000000001", "1.5", "many", "1&min_checked=2", "1&min_checked=1"] {
-      expect_refused("{comparison}min_checked={value}", "min_checked")
+      expect_bad_field(admin().get("{comparison}min_checked={value}"), "min_checked")
     }
 
-    expect_refused("/reports/causes?by=week", "by")
+    expect_bad_field(admin().get("/reports/causes?by=week"), "by")
   })
 }
 

@@ -116,6 +116,10 @@ pub fn expect_refusal(reply: Reply, status: Int, code: Str) {
   expect reply.status() == status and reply.text_at("code") == code
 }
 
+pub fn expect_bad_field(reply: Reply, field: Str) {
+  expect reply.status() == 400 and reply.text_at("field") == field
+}
+
 // Follows a list's pages to the end, and returns each item as its JSON. No page may be over its
 // limit.
 pub fn all_items(target: Str) -> List<Text> {
