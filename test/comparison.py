@@ -6,13 +6,12 @@ PIECES sets how many pieces the many lots have.
 import math
 import os
 import random
-import subprocess
 from collections import defaultdict, namedtuple
 from concurrent.futures import ThreadPoolExecutor
 from datetime import date, timedelta
 from fractions import Fraction
 
-from served import STATIONS, add_piece, call, check, crack, server, timed
+from served import STATIONS, add_piece, call, check, crack, run_sql, server, timed
 
 PIECES = int(os.environ.get("PIECES", 6000))
 
@@ -34,7 +33,7 @@ def load(prefix, pieces):
                 listed = ",".join(map(str, costs))
                 rows.append(f"{name}\t{STATIONS[place]}\t{attempts[place]}\t{verdict}\t{{{listed}}}\n")
 
-        subprocess.run(["psql", "-q", "-v", "ON_ERROR_STOP=1", os.environ["DATABASE_URL"]], input=f"""
+        run_sql(f"""
             begin;
             create temp table made (serial text, model text, lot text, day date,
               station text, attempt int, verdict text, costs bigint[], place serial);
@@ -51,7 +50,7 @@ def load(prefix, pieces):
             where piece_id = piece.id and costs <> '{{}}';
             analyze piece, piece_check, defect;
             commit
-            """, text=True, check=True)
+            """)
 
 
 def random_checks(rng):

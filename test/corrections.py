@@ -3,18 +3,12 @@
 corrections. CORRECTIONS sets their length.
 """
 import os
-import subprocess
 import time
 from concurrent.futures import ThreadPoolExecutor
 
-from served import STATIONS, add_piece, call, check, crack, server, timed
+from served import STATIONS, add_piece, call, check, crack, run_sql, server, timed
 
 CORRECTIONS = int(os.environ.get("CORRECTIONS", 20_000))
-
-
-def run_sql(statements):
-    psql = ["psql", "-q", "-v", "ON_ERROR_STOP=1", os.environ["DATABASE_URL"]]
-    subprocess.run(psql, input=statements, text=True, check=True)
 
 
 def largest_checklists():

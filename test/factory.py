@@ -6,13 +6,13 @@ PIECES sets the length of that history.
 """
 import json
 import os
-import subprocess
 import time
 import uuid
 from concurrent.futures import ThreadPoolExecutor
 from datetime import datetime
 
-from served import STATIONS, add_piece, call, check, crack, send, server, timed
+from served import (STATIONS, add_piece, call, check, count_waiting_for, crack, locked, run_sql,
+                    send, send_check, server, timed)
 
 PIECES = int(os.environ.get("PIECES", 50_000))
 
@@ -104,9 +104,8 @@ def largest_query():
 def endless_repairs():
     """A faulty scanner sends one piece's largest check for as long as it's taken."""
     add_piece("STUCK", "STUCK")
-    body = {"station": "drying", "defects": [crack(0)] * 1000}
     taken = 0
-    while taken < 500 and send("POST", "/pieces/STUCK/checks", body)[0] == 201:
+    while taken < 500 and send_check("STUCK", "drying", [crack(0)] * 1000)[0] == 201:
         taken += 1
     check("STUCK", "drying", [])
     sizes = [len(each["defects"]) for each in timed("/pieces/STUCK")["checks"]]
@@ -118,7 +117,7 @@ def long_history():
     buyer = call("POST", "/accounts", {"name": "Buyer", "role": "buyer"}, 201)["id"]
     order = call("POST", "/orders", {"buyer_id": buyer, "reference": "PO-1"}, 201)["id"]
 
-    subprocess.run(["psql", "-q", "-v", "ON_ERROR_STOP=1", os.environ["DATABASE_URL"]], input=f"""
+    run_sql(f"""
         begin;
         insert into piece (serial, model, lot, order_id)
         select 'H' || n, 'M' || n % 37, 'L' || n / 200, {order} from generate_series(1, {PIECES}) n;
@@ -134,7 +133,7 @@ def long_history():
         from piece_check where verdict = 'rework' and station = 'finishing';
         analyze piece, piece_check, defect;
         commit
-        """, text=True, check=True)
+        """)
 
     repaired = PIECES // 5
     report = timed(f"/reports/yield?order_id={order}")
@@ -150,20 +149,14 @@ def long_history():
 
 def crowd_of_reports(*paths):
     """An inspector works while 40 reports run, which a lock on their table makes slow."""
-    psql = ["psql", "-qAt", "-v", "ON_ERROR_STOP=1", os.environ["DATABASE_URL"]]
     with ThreadPoolExecutor(41) as callers:
-        with subprocess.Popen(psql, stdin=subprocess.PIPE, stdout=subprocess.PIPE, text=True) as lock:
-            print("begin; lock table piece_check; select 'locked';", file=lock.stdin, flush=True)
-            assert lock.stdout.readline() == "locked\n"
+        with locked("piece_check"):
             targets = [f"{path}lot=SHIFT" for path in paths] * (40 // len(paths))
             reports = [callers.submit(call, "GET", target) for target in targets]
             time.sleep(1)
             callers.submit(add_piece, uuid.uuid4().hex.upper(), "CROWD").result(timeout=3)
             assert not any(report.done() for report in reports)
-
-            waiting = "select count(*) from pg_locks where relation = 'piece_check'::regclass and not granted;"
-            print(waiting, file=lock.stdin, flush=True)
-            assert lock.stdout.readline() == "4\n"
+            assert count_waiting_for("piece_check") == 4
         assert all(report.result() == reports[at % len(paths)].result()
                    for at, report in enumerate(reports))
 

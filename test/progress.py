@@ -2,13 +2,12 @@
 """Asks the built server for an order's progress while inspectors work, while reports wait, and
 after inspectors have disagreed."""
 import json
-import os
-import subprocess
 import time
 from concurrent.futures import ThreadPoolExecutor
 from threading import Barrier
 
-from served import STATIONS, TOKEN, call, check, crack, send, server
+from served import (STATIONS, TOKEN, add_piece, call, check, count_waiting_for, crack, locked, send,
+                    send_check, server)
 
 PIECES = 100
 
@@ -20,8 +19,7 @@ def progress(order, token):
 
 
 def bring_to_finishing(order, serial):
-    piece = {"serial": serial, "model": "CHAIR", "lot": "L1", "order_id": order}
-    call("POST", "/pieces", piece, 201)
+    add_piece(serial, "L1", order_id=order)
     for station in STATIONS[:3]:
         check(serial, station, [])
 
@@ -35,8 +33,7 @@ def repairs_ending_meanwhile(order, tokens):
     """Each piece is always in one of the three, so the numbers of one moment add up to them all."""
     def end_repair(number):
         check(f"P{number}", "finishing", [crack(1)])
-        body = {"station": "finishing", "defects": [], "scrapped": number % 4 == 0}
-        call("POST", f"/pieces/P{number}/checks", body, 201)
+        check(f"P{number}", "finishing", [], scrapped=number % 4 == 0)
 
     with ThreadPoolExecutor(8) as inspectors:
         list(inspectors.map(lambda number: send_for_repair(order, number), range(PIECES)))
@@ -54,17 +51,10 @@ def repairs_ending_meanwhile(order, tokens):
 
 def every_turn_taken(order):
     """A lock on the defects holds up four reports, and four more wait for their turns."""
-    psql = ["psql", "-qAt", "-v", "ON_ERROR_STOP=1", os.environ["DATABASE_URL"]]
     with ThreadPoolExecutor(8) as callers:
-        with subprocess.Popen(psql, stdin=subprocess.PIPE, stdout=subprocess.PIPE, text=True) as lock:
-            def ask(statement):
-                print(statement, file=lock.stdin, flush=True)
-                return lock.stdout.readline().strip()
-
-            assert ask("begin; lock table defect; select 'locked';") == "locked"
+        with locked("defect"):
             reports = [callers.submit(call, "GET", "/reports/escapes") for _ in range(8)]
-            waiting = "select count(*) from pg_locks where relation = 'defect'::regclass and not granted;"
-            while ask(waiting) != "4":
+            while count_waiting_for("defect") != 4:
                 assert not any(report.done() for report in reports)
                 time.sleep(0.05)
 
@@ -82,9 +72,8 @@ def inspectors_disagreeing(buyer):
     together = Barrier(2)
 
     def first_attempt(serial, defects, token):
-        body = {"station": "finishing", "defects": defects, "attempt": 1}
         together.wait()
-        return send("POST", f"/pieces/{serial}/checks", body, token)[0]
+        return send_check(serial, "finishing", defects, token, attempt=1)[0]
 
     passes = 0
     with ThreadPoolExecutor(2) as inspectors:

@@ -1,4 +1,4 @@
-"""Starts the built server and calls it, for the scripts beside this file."""
+"""Starts the built server, calls it and reaches its database, for the scripts beside this file."""
 import http.client
 import json
 import os
@@ -9,6 +9,7 @@ from contextlib import contextmanager
 
 STATIONS = ["drying", "machining", "assembly", "finishing"]
 TOKEN = uuid.uuid4().hex
+PSQL = ["psql", "-qAt", "-v", "ON_ERROR_STOP=1", os.environ["DATABASE_URL"]]
 
 
 def send(method, path, body=None, token=TOKEN):
@@ -38,17 +39,43 @@ def timed(path):
     return reply
 
 
-def add_piece(serial, lot):
-    call("POST", "/pieces", {"serial": serial, "model": "CHAIR", "lot": lot}, 201)
+def add_piece(serial, lot, **optional):
+    """`optional` may have `order_id`."""
+    call("POST", "/pieces", {"serial": serial, "model": "CHAIR", "lot": lot, **optional}, 201)
 
 
-def check(serial, station, defects, status=201):
-    body = {"station": station, "defects": defects}
-    return call("POST", f"/pieces/{serial}/checks", body, status)
+def send_check(serial, station, defects, token=TOKEN, **optional):
+    """`optional` may have `attempt`, `checklist_id` and `scrapped`."""
+    body = {"station": station, "defects": defects, **optional}
+    return send("POST", f"/pieces/{serial}/checks", body, token)
+
+
+def check(serial, station, defects, status=201, **optional):
+    got, text = send_check(serial, station, defects, **optional)
+    assert got == status, (serial, station, got, text)
+    return json.loads(text)
 
 
 def crack(cost):
     return {"defect_type": "CRACK", "origin": "drying", "repair_cost": cost}
+
+
+def run_sql(statements):
+    return subprocess.check_output(PSQL, input=statements, text=True)
+
+
+@contextmanager
+def locked(table):
+    """Holds the table's lock, so that any statement that reads it has to wait."""
+    with subprocess.Popen(PSQL, stdin=subprocess.PIPE, stdout=subprocess.PIPE, text=True) as psql:
+        print(f"begin; lock table {table}; select 'locked';", file=psql.stdin, flush=True)
+        assert psql.stdout.readline() == "locked\n"
+        yield
+
+
+def count_waiting_for(table):
+    return int(run_sql(
+        f"select count(*) from pg_locks where relation = '{table}'::regclass and not granted"))
 
 
 def wait_for_server():
