@@ -249,8 +249,8 @@ pub proof fn running_percent_begins_at_the_first_check(groups: [Group]) {
 pub proof fn running_percent_is_never_below(groups: [Group]) {
   require skips_no_station(groups)
   claim if of(groups) returns report {
-    if report.percent is some(settled) {
-      report.running_percent is some(running) and running.units >= settled.units
+    if report.percent is some(share) {
+      report.running_percent is some(running) and running.units >= share.units
     }
   }
 
@@ -259,15 +259,15 @@ pub proof fn running_percent_is_never_below(groups: [Group]) {
   }
 
   spec first_pass = kept_at(groups, :finishing)
-  spec settled = first_pass + lost_in(groups, 4)
+  spec decided = first_pass + lost_in(groups, 4)  // These have passed or failed.
   failures_add_up(groups)
   outcomes_add_up(groups)
   finishing_keeps_first_passes(groups)
   product_is_at_least(groups, 4, first_pass)
-  if settled > 0 {
-    rounding_keeps_order(kept_product(groups, 4), seen_product(groups, 4), first_pass, settled)
+  if decided > 0 {
+    rounding_keeps_order(kept_product(groups, 4), seen_product(groups, 4), first_pass, decided)
     if pending_in(groups) == 0 {
-      rounding_keeps_order(first_pass, settled, kept_product(groups, 4), seen_product(groups, 4))
+      rounding_keeps_order(first_pass, decided, kept_product(groups, 4), seen_product(groups, 4))
     }
   } else {
     next_sees_those_kept(groups, :drying, :machining)
@@ -365,22 +365,22 @@ proof fn finishing_keeps_first_passes(groups: [Group]) {
   })
 }
 
-// `settled` stands for the pieces that these stations kept, and that aren't pending.
-proof fn product_is_at_least(groups: [Group], stations: Int, settled: Int) {
+// `survivors` counts the pieces that these stations kept, and that aren't pending.
+proof fn product_is_at_least(groups: [Group], stations: Int, survivors: Int) {
   require skips_no_station(groups) and 1 <= stations <= 4
-  require 0 <= settled <= kept_at(groups, Station.all[stations - 1])
+  require 0 <= survivors <= kept_at(groups, Station.all[stations - 1])
 
-  spec left = kept_product(groups, stations) * (settled + lost_in(groups, stations))
-  spec right = settled * seen_product(groups, stations)
+  spec left = kept_product(groups, stations) * (survivors + lost_in(groups, stations))
+  spec right = survivors * seen_product(groups, stations)
   claim left >= right
-  claim if pending_in(groups) == 0 and settled == kept_at(groups, Station.all[stations - 1]) {
+  claim if pending_in(groups) == 0 and survivors == kept_at(groups, Station.all[stations - 1]) {
     left == right
   }
 
   spec last = Station.all[stations - 1]
   if stations > 1 {
     next_sees_those_kept(groups, Station.all[stations - 2], last)
-    product_is_at_least(groups, stations - 1, settled + lost_at(groups, last))
+    product_is_at_least(groups, stations - 1, survivors + lost_at(groups, last))
   }
 
   one_more_share(
@@ -389,16 +389,24 @@ proof fn product_is_at_least(groups: [Group], stations: Int, settled: Int) {
     lost_in(groups, stations - 1),
     kept_at(groups, last),
     lost_at(groups, last),
-    settled,
+    survivors,
   )
 }
 
-proof fn one_more_share(above: Int, below: Int, earlier: Int, kept: Int, lost: Int, settled: Int) {
-  require 0 <= settled <= kept and lost >= 0 and below >= 1
-  require above * (settled + lost + earlier) >= (settled + lost) * below
-  claim above * kept * (settled + lost + earlier) >= settled * (below * (kept + lost))
-  claim if settled == kept and above * (settled + lost + earlier) == (settled + lost) * below {
-    above * kept * (settled + lost + earlier) == settled * (below * (kept + lost))
+proof fn one_more_share(
+  above: Int,
+  below: Int,
+  earlier: Int,
+  kept: Int,
+  lost: Int,
+  survivors: Int,
+) {
+  require 0 <= survivors <= kept and lost >= 0 and below >= 1
+  require above * (survivors + lost + earlier) >= (survivors + lost) * below
+  claim above * kept * (survivors + lost + earlier) >= survivors * (below * (kept + lost))
+  claim if survivors == kept
+      and above * (survivors + lost + earlier) == (survivors + lost) * below {
+    above * kept * (survivors + lost + earlier) == survivors * (below * (kept + lost))
   }
 }
 
