@@ -8,7 +8,7 @@ import server/row_ids { Id }
 import server/verbs { Verbs }
 import ./access { Checklists, Credential, Inspector }
 import ./checklists
-import ./defects { Defect, DefectDetails }
+import ./defects { DefectDetails }
 import ./history { CheckView, StoredCheck }
 import ./line { Check, Station, Verdict }
 import ./names { Code }
